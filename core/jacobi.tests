@@ -1,0 +1,77 @@
+import random
+import /tests/plain
+
+fn matrix_of(a: plain.Square) -> Matrix {
+  Matrix { xx: a[0][0], yy: a[1][1], zz: a[2][2], xy: a[0][1], xz: a[0][2], yz: a[1][2] }
+}
+
+// Returns each matrix's eigenvalues, from largest to smallest.
+fn solve(squares: [plain.Square], sweeps: Int = max_sweeps) -> List<[F64; 3]> {
+  var batch = Batch.new()
+  for lane, square in squares { batch.set(lane, matrix_of(square)) }
+  rows = batch.eigenvalues(sweeps)
+  List.filled_by(squares.size, lane => {
+    var values = [rows[0][lane], rows[1][lane], rows[2][lane]]
+    values.sort_by(value => -value)
+    values
+  })
+}
+
+// Returns three eigenvalues, which are often equal, nearly equal, far apart or zero.
+fn awkward_eigenvalues(edit rng: random.Rng) -> [F64; 3] {
+  var values = [10.0.powi(rng.between(-250, 250)); 3]
+  for i in 1..3 {
+    small = 10.0.powi(-rng.below(18))
+    values[i] = values[i - 1] * [0.0, 1.0, small, 1.0 - small, rng.float()][rng.below(5)]
+  }
+
+  values
+}
+
+// Returns a matrix with these eigenvalues, whose axes are turned a lot, a little or not at all.
+fn hide(values: [F64; 3], edit rng: random.Rng) -> plain.Square {
+  var square = [[values[0], 0.0, 0.0], [0.0, values[1], 0.0], [0.0, 0.0, values[2]]]
+  for (p, q) in [(0, 1), (1, 2), (0, 2)] {
+    angles = [0.0, 45.0.to_radians(), 10.0.powi(-rng.below(18)), 7.0 * rng.float(), rng.normal()]
+    square = plain.turned(square, p, q, angles[rng.below(5)])
+  }
+
+  square
+}
+
+fn awkward_matrices(seed: u64) -> List<plain.Square> {
+  var rng = random.new(seed)
+  List.filled_by(lanes, _ => hide(awkward_eigenvalues(edit rng), edit rng))
+}
+
+test "matrices from the textbook" {
+  found =
+    solve([plain.identity, [[2.0, -1.0, 0.0], [-1.0, 2.0, -1.0], [0.0, -1.0, 2.0]], [[1.0; 3]; 3]])
+
+  expect plain.agree(found[0], [1.0, 1.0, 1.0])
+  expect plain.agree(found[1], [2.0 + 2.0.sqrt(), 2.0, 2.0 - 2.0.sqrt()])
+  expect plain.agree(found[2], [3.0, 0.0, 0.0])
+}
+
+test "it finds the eigenvalues that a matrix was built from" (seed: u64) {
+  var rng = random.new(seed)
+  wanted = List.filled_by(lanes, _ => awkward_eigenvalues(edit rng))
+  for lane, found in solve(wanted.map(values => hide(values, edit rng))) {
+    expect plain.agree(found, wanted[lane])
+  }
+}
+
+test "it agrees with the plain version" (seed: u64) {
+  squares = awkward_matrices(seed)
+  for lane, found in solve(squares) { expect plain.agree(found, plain.eigenvalues(squares[lane])) }
+}
+
+test "a lane's answer is the same to the last bit with or without the others" (seed: u64) {
+  squares = awkward_matrices(seed)
+  for lane, found in solve(squares) { expect found == solve([squares[lane]])[0] }
+}
+
+test "half of the sweeps that are allowed are enough" (seed: u64) {
+  squares = awkward_matrices(seed)
+  expect solve(squares, sweeps: max_sweeps / 2) == solve(squares, sweeps: 100)
+}

@@ -1,0 +1,50 @@
+// The plain version, which takes one matrix at a time. It follows the textbook, and calls none of
+// the package's code.
+
+pub type Square = [[F64; 3]; 3]
+
+pub const identity: Square = [[1.0, 0.0, 0.0], [0.0, 1.0, 0.0], [0.0, 0.0, 1.0]]
+
+pub fn product(a: Square, b: Square) -> Square {
+  var result = [[0.0; 3]; 3]
+  for i in 0..3 {
+    for j in 0..3 {
+      result[i][j] = a[i][0] * b[0][j] + a[i][1] * b[1][j] + a[i][2] * b[2][j]
+    }
+  }
+
+  result
+}
+
+pub fn transposed(a: Square) -> Square {
+  [[a[0][0], a[1][0], a[2][0]], [a[0][1], a[1][1], a[2][1]], [a[0][2], a[1][2], a[2][2]]]
+}
+
+// Returns `matrix` as it's seen after the axes p and q are turned by `angle`.
+pub fn turned(matrix: Square, p: Int, q: Int, angle: F64) -> Square {
+  var rotation = identity
+  (rotation[p][p], rotation[p][q]) = (angle.cos(), angle.sin())
+  (rotation[q][p], rotation[q][q]) = (-angle.sin(), angle.cos())
+  product(transposed(rotation), product(matrix, rotation))
+}
+
+// Returns a symmetric matrix's eigenvalues, from largest to smallest.
+pub fn eigenvalues(matrix: Square) -> [F64; 3] {
+  var a = matrix
+  for _ in 0..8 {
+    for (p, q) in [(0, 1), (0, 2), (1, 2)] {
+      if a[p][q] != 0.0 {
+        a = turned(a, p, q, (2.0 * a[p][q] / (a[q][q] - a[p][p])).atan() / 2.0)
+      }
+    }
+  }
+
+  var diagonal = [a[0][0], a[1][1], a[2][2]]
+  diagonal.sort_by(value => -value)
+  diagonal
+}
+
+// Whether two lists of sorted eigenvalues differ by no more than rounding.
+pub fn agree(a: [F64; 3], b: [F64; 3], tolerance: F64 = 1e-14) -> Bool {
+  [0, 1, 2].all(i => a[i].is_near(b[i], tolerance * b[0]))
+}
