@@ -1,6 +1,8 @@
 // The plain version, which takes one matrix at a time. It follows the textbook, and calls none of
 // the package's code.
 
+import /core/covariance { Point }
+
 pub type Square = [[F64; 3]; 3]
 
 pub const identity: Square = [[1.0, 0.0, 0.0], [0.0, 1.0, 0.0], [0.0, 0.0, 1.0]]
@@ -26,6 +28,28 @@ pub fn turned(matrix: Square, p: Int, q: Int, angle: F64) -> Square {
   (rotation[p][p], rotation[p][q]) = (angle.cos(), angle.sin())
   (rotation[q][p], rotation[q][q]) = (-angle.sin(), angle.cos())
   product(transposed(rotation), product(matrix, rotation))
+}
+
+// Finds the points' center in one pass, and their spread around it in a second.
+pub fn covariance(points: [Point]) -> Square {
+  first = points[0]
+  offsets = points.map(point => [point.x - first.x, point.y - first.y, point.z - first.z])
+  center = [0, 1, 2].map(i => mean(offsets.map(offset => offset[i])))
+
+  var matrix = [[0.0; 3]; 3]
+  for i in 0..3 {
+    for j in 0..3 {
+      matrix[i][j] = mean(offsets.map(offset => (offset[i] - center[i]) * (offset[j] - center[j])))
+    }
+  }
+
+  matrix
+}
+
+fn mean(values: [F64]) -> F64 {
+  var total = 0.0
+  for value in values { total += value }
+  total / F64(values.size)
 }
 
 // Returns a symmetric matrix's eigenvalues, from largest to smallest.

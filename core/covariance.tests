@@ -1,0 +1,47 @@
+import random
+import /tests/plain
+
+fn agrees_with_plain(points: [Point], tolerance: F64) -> Bool {
+  found = covariance(points)
+  wanted = plain.covariance(points)
+  trace = wanted[0][0] + wanted[1][1] + wanted[2][2]
+  pairs = [
+    (found.xx, wanted[0][0]),
+    (found.yy, wanted[1][1]),
+    (found.zz, wanted[2][2]),
+    (found.xy, wanted[0][1]),
+    (found.xz, wanted[0][2]),
+    (found.yz, wanted[1][2]),
+  ]
+
+  pairs.all(((a, b)) => a.is_near(b, tolerance * trace))
+}
+
+fn cloud(count: Size, at: F64, seed: u64) -> List<Point> {
+  var rng = random.new(seed)
+  List.filled_by(count, _ => Point { x: at + rng.normal(), y: rng.normal() - at, z: rng.normal() })
+}
+
+test "a matrix that was worked out by hand, at the origin and a billion units away" {
+  at = each(0.0, 1e9)
+  corners = [(0.0, 0.0, 0.0), (2.0, 0.0, 2.0), (0.0, 4.0, 0.0), (2.0, 8.0, -6.0)]
+  points = corners.map(((x, y, z)) => Point { x: x + at, y: y - at, z: z + at })
+  expect covariance(points) == Matrix { xx: 1.0, yy: 11.0, zz: 9.0, xy: 1.0, xz: -1.0, yz: -9.0 }
+}
+
+test "it agrees with the plain version for any number of points" (extra: u8, seed: u64) {
+  for at in [0.0, 5e6] {
+    expect agrees_with_plain(cloud(4 + Int(extra), at, seed), 1e-13)
+  }
+}
+
+test "a stray first point costs no digits" {
+  var points = cloud(5000, 0.0, 1)
+  points[0] = Point { x: 1234.5, y: -987.6, z: 345.6 }
+  expect agrees_with_plain(points, 1e-14)
+}
+
+test "copies of one point have exactly no spread" {
+  points = List.filled(each(4..12), Point { x: 0.1, y: 5_123_456.7, z: -1e300 })
+  expect covariance(points) == Matrix { xx: 0.0, yy: 0.0, zz: 0.0, xy: 0.0, xz: 0.0, yz: 0.0 }
+}
