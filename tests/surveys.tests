@@ -1,0 +1,122 @@
+// Tests whole surveys, through the calls that a user has.
+
+import cavesurface { Label, Point, Surface, label_patches }
+import random { Rng }
+import /examples/made_up { Placement }
+import ./plain
+
+fn label_all(patches: [List<Point>]) -> List<Surface> {
+  label_patches(patches.flatten(), patches.map(patch => patch.size))
+}
+
+fn values_of(surface: Surface) -> [F64; 3] {
+  [surface.eigenvalues.largest, surface.eigenvalues.middle, surface.eigenvalues.smallest]
+}
+
+// Returns a cloud with any proportions, so that some come close to the boundaries between labels.
+fn cloud(edit rng: Rng) -> List<Point> {
+  (width, depth) = (rng.float(), rng.float().powi(3))
+  List.filled_by(rng.between(4, 60), _ => {
+    Point { x: rng.normal(), y: width * rng.normal(), z: depth * rng.normal() }
+  })
+}
+
+fn placed(patch: [Point], edit rng: Rng) -> List<Point> {
+  placement = Placement.random(edit rng)
+  patch.map(point => placement.apply(point))
+}
+
+fn undecidable_patch(edit rng: Rng) -> List<Point> {
+  var patch = cloud(edit rng)
+  at = rng.below(patch.size)
+  match rng.below(5) {
+    0 => patch.truncate(rng.below(4))
+    1 => patch = List.filled(patch.size, patch[at])
+    2 => patch[at].x = F64.nan()
+    3 => patch[at].y = F64.infinity()
+    else => patch[at].z = 1e300
+  }
+
+  patch
+}
+
+// Whether an eigenvalue is within `margin` of a tenth of the largest, as a share of the largest.
+fn is_on_a_boundary(values: [F64; 3], margin: F64) -> Bool {
+  values.any(value => (value / values[0]).is_near(0.1, margin))
+}
+
+fn plain_label(values: [F64; 3]) -> Label {
+  match values.count(value => value >= values[0] / 10.0) {
+    1 => :ridge
+    2 => :wall
+    else => :rubble
+  }
+}
+
+test "made-up slabs, rods and heaps get their labels" {
+  survey = made_up.survey(500, 1)
+  found = label_patches(survey.points, survey.sizes)
+  expect found.map(surface => surface.label) == survey.shapes.map(shape => shape.label)
+}
+
+test "eigenvalues and labels agree with the plain version" (count: u8, seed: u64) {
+  var rng = random.new(seed)
+  patches = List.filled_by(count % 40, _ => placed(cloud(edit rng), edit rng))
+  found = label_all(patches)
+  for i, patch in patches {
+    wanted = plain.eigenvalues(plain.covariance(patch))
+    expect plain.agree(values_of(found[i]), wanted, 1e-13)
+    expect found[i].label == plain_label(wanted) or is_on_a_boundary(wanted, 1e-13)
+  }
+}
+
+// Moving a point to coordinates in the millions rounds it by about 1e-9, hence the margins.
+test "moving and turning a patch leaves its label alone" (seed: u64) {
+  var rng = random.new(seed)
+  patches = List.filled_by(20, _ => cloud(edit rng))
+  before = label_all(patches)
+  after = label_all(patches.map(patch => placed(patch, edit rng)))
+  for i in 0..patches.size {
+    expect plain.agree(values_of(after[i]), values_of(before[i]), 1e-6)
+    expect after[i].label == before[i].label or is_on_a_boundary(values_of(before[i]), 1e-6)
+  }
+}
+
+test "a patch that's a millionth away from a boundary stays on its side" (seed: u64) {
+  var rng = random.new(seed)
+  (over, under) = ((0.1 * (1.0 + 1e-6)).sqrt(), (0.1 * (1.0 - 1e-6)).sqrt())
+  patches = [(under, under), (over, under), (over, over), (1.0, under), (1.0, over)].map(
+    ((y, z)) => {
+      tips = [(1.0, 0.0, 0.0), (0.0, y, 0.0), (0.0, 0.0, z)]
+      star =
+        tips.flat_map(((a, b, c)) => [Point { x: a, y: b, z: c }, Point { x: -a, y: -b, z: -c }])
+      placed(star, edit rng)
+    }
+  )
+
+  expect label_all(patches).map(found => found.label) == [:ridge, :wall, :rubble, :wall, :rubble]
+}
+
+test "undecidable patches don't change one bit of their neighbors' answers" (
+  are_bad: List<Bool>,
+  seed: u64,
+) {
+  var rng = random.new(seed)
+  patches =
+    are_bad.map(is_bad => if is_bad { undecidable_patch(edit rng) } else { cloud(edit rng) })
+  found = label_all(patches)
+  for i, patch in patches {
+    expect (found[i].label is :undecidable(_)) == are_bad[i]
+    expect found[i] == label_all([patch])[0]
+  }
+}
+
+test "whatever the coordinates, an answer is finite and is the patch's own" (
+  patches: List<List<Point>>,
+) {
+  for i, found in label_all(patches) {
+    expect values_of(found).all(value => value.is_finite() and value >= 0.0)
+    expect (found.label is :undecidable(_)) == (found.eigenvalues.largest == 0.0)
+    expect found == label_all([patches[i]])[0]
+  }
+}
