@@ -2,6 +2,7 @@
 
 pub module
 
+import hint
 import ./core/covariance { covariance }
 import ./core/jacobi { Batch, lanes }
 import ./core/labels
@@ -32,10 +33,9 @@ SizeMismatch is Shown {
 export fn label_patches(points: [Point], sizes: [Size]) -> List<Surface> fails SizeMismatch {
   bounds = patch_bounds(sizes, points.size)
   var surfaces = List.filled(sizes.size, Surface.undecidable(:too_few_points))
-  for first in 0..sizes.size by lanes {
-    end = min(first + lanes, sizes.size)
-    label_batch(points, bounds[first..end + 1], edit surfaces[first..end])
-  }
+  surfaces.parallel_chunks(lanes, (first, edit batch) => {
+    label_batch(points, bounds[first..first + batch.size + 1], edit batch)
+  })
 
   surfaces
 }
@@ -53,6 +53,9 @@ fn patch_bounds(sizes: [Size], point_count: Size) -> List<Size> fails SizeMismat
   bounds
 }
 
+// How far ahead of the patch in hand its points are fetched from memory.
+const points_ahead = 200
+
 // Labels as many patches as there are lanes, or fewer. An undecidable patch leaves its lane empty.
 simd fn label_batch(points: [Point], bounds: [Size], edit surfaces: [Surface]) {
   require surfaces.size <= lanes, bounds.size == surfaces.size + 1
@@ -64,6 +67,9 @@ simd fn label_batch(points: [Point], bounds: [Size], edit surfaces: [Surface]) {
       reasons[lane] = :too_few_points
       continue
     }
+
+    // Reading the points is most of the work, so ask for later ones now. Two fit in a cache line.
+    for i in bounds[lane]..bounds[lane + 1] by 2 { points.prefetch(i + points_ahead) }
 
     matrix = covariance(patch)
     if matrix.is_in_range() { batch.set(lane, matrix) } else { reasons[lane] = diagnose(patch) }
@@ -83,6 +89,7 @@ simd fn label_batch(points: [Point], bounds: [Size], edit surfaces: [Surface]) {
 fn diagnose(patch: [Point]) -> Reason {
   require patch.size > 0
 
+  hint.no_inline()
   if not patch.all(point => point.x.is_finite() and point.y.is_finite() and point.z.is_finite()) {
     :not_finite
   } else if patch.all(point => point == patch[0]) {
