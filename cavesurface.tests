@@ -16,7 +16,7 @@ fn box(x: F64, y: F64, z: F64) -> List<Point> {
 }
 
 fn is_near(found: Eigenvalues, largest: F64, middle: F64, smallest: F64) -> Bool {
-  plain.agree([found.largest, found.middle, found.smallest], [largest, middle, smallest])
+  plain.agree(plain.listed(found), [largest, middle, smallest])
 }
 
 test "a slab is a wall, a rod is a ridge and a block is rubble" {

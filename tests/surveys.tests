@@ -1,16 +1,12 @@
 // Tests whole surveys, through the calls that a user has.
 
-import cavesurface { Label, Point, Surface, label_patches }
+import cavesurface { Point, Surface, label_patches }
 import random { Rng }
 import /examples/made_up { Placement }
 import ./plain
 
 fn label_all(patches: [List<Point>]) -> List<Surface> {
   label_patches(patches.flatten(), patches.map(patch => patch.size))
-}
-
-fn values_of(surface: Surface) -> [F64; 3] {
-  [surface.eigenvalues.largest, surface.eigenvalues.middle, surface.eigenvalues.smallest]
 }
 
 // Returns a cloud with any proportions, so that some come close to the boundaries between labels.
@@ -45,14 +41,6 @@ fn is_on_a_boundary(values: [F64; 3], margin: F64) -> Bool {
   values.any(value => (value / values[0]).is_near(0.1, margin))
 }
 
-fn plain_label(values: [F64; 3]) -> Label {
-  match values.count(value => value >= values[0] / 10.0) {
-    1 => :ridge
-    2 => :wall
-    else => :rubble
-  }
-}
-
 test "made-up slabs, rods and heaps get their labels" {
   survey = made_up.survey(500, 1)
   found = label_patches(survey.points, survey.sizes)
@@ -65,8 +53,8 @@ test "eigenvalues and labels agree with the plain version" (count: u8, seed: u64
   found = label_all(patches)
   for i, patch in patches {
     wanted = plain.eigenvalues(plain.covariance(patch))
-    expect plain.agree(values_of(found[i]), wanted, 1e-13)
-    expect found[i].label == plain_label(wanted) or is_on_a_boundary(wanted, 1e-13)
+    expect plain.agree(plain.listed(found[i].eigenvalues), wanted, 1e-13)
+    expect found[i].label == plain.label(wanted) or is_on_a_boundary(wanted, 1e-13)
   }
 }
 
@@ -77,8 +65,13 @@ test "moving and turning a patch leaves its label alone" (seed: u64) {
   before = label_all(patches)
   after = label_all(patches.map(patch => placed(patch, edit rng)))
   for i in 0..patches.size {
-    expect plain.agree(values_of(after[i]), values_of(before[i]), 1e-6)
-    expect after[i].label == before[i].label or is_on_a_boundary(values_of(before[i]), 1e-6)
+    expect plain.agree(
+      plain.listed(after[i].eigenvalues),
+      plain.listed(before[i].eigenvalues),
+      1e-6,
+    )
+    expect after[i].label == before[i].label
+      or is_on_a_boundary(plain.listed(before[i].eigenvalues), 1e-6)
   }
 }
 
@@ -115,7 +108,7 @@ test "whatever the coordinates, an answer is finite and is the patch's own" (
   patches: List<List<Point>>,
 ) {
   for i, found in label_all(patches) {
-    expect values_of(found).all(value => value.is_finite() and value >= 0.0)
+    expect plain.listed(found.eigenvalues).all(value => value.is_finite() and value >= 0.0)
     expect (found.label is :undecidable(_)) == (found.eigenvalues.largest == 0.0)
     expect found == label_all([patches[i]])[0]
   }

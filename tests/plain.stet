@@ -1,7 +1,7 @@
 // The plain version, which takes one matrix at a time. It follows the textbook, and calls none of
 // the package's code.
 
-import /core/covariance { Point }
+import cavesurface { Eigenvalues, Label, Point }
 
 pub type Square = [[F64; 3]; 3]
 
@@ -67,6 +67,16 @@ pub fn eigenvalues(matrix: Square) -> [F64; 3] {
   diagonal.sort_by(value => -value)
   diagonal
 }
+
+pub fn label(sorted: [F64; 3]) -> Label {
+  match sorted.count(value => value >= sorted[0] / 10.0) {
+    1 => :ridge
+    2 => :wall
+    else => :rubble
+  }
+}
+
+pub fn listed(values: Eigenvalues) -> [F64; 3] { [values.largest, values.middle, values.smallest] }
 
 // Whether two lists of sorted eigenvalues differ by no more than rounding.
 pub fn agree(a: [F64; 3], b: [F64; 3], tolerance: F64 = 1e-14) -> Bool {
