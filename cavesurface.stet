@@ -2,10 +2,12 @@
 
 pub module
 
+must not panic
+
 import hint
 import ./core/covariance { covariance }
 import ./core/jacobi { Batch, lanes }
-import ./core/labels
+import ./core/labels { label_fits }
 
 pub type Point = covariance.Point
 pub type Label = labels.Label
@@ -31,6 +33,15 @@ SizeMismatch is Shown {
 // Returns a label and three eigenvalues for each patch, in order. `points` holds the patches one
 // after another, and `sizes` says how many points each of them has.
 export fn label_patches(points: [Point], sizes: [Size]) -> List<Surface> fails SizeMismatch {
+  // Only sizes that don't add up are refused, and otherwise each patch gets one answer.
+  claim fails == (sizes.sum() != points.size)
+  claim if succeeds { result.size == sizes.size }
+  claim if succeeds {
+    every i in 0..sizes.size { answer_fits(result[i], sizes[i]) }
+  }
+
+  claim terminates
+
   bounds = patch_bounds(sizes, points.size)
   var surfaces = List.filled(sizes.size, Surface.undecidable(:too_few_points))
   surfaces.parallel_chunks(lanes, (first, edit batch) => {
@@ -42,8 +53,17 @@ export fn label_patches(points: [Point], sizes: [Size]) -> List<Surface> fails S
 
 // Returns where each patch starts, and then where the last one ends.
 fn patch_bounds(sizes: [Size], point_count: Size) -> List<Size> fails SizeMismatch {
+  claim fails == (sizes.sum() != point_count)
+  claim if succeeds { result.size == sizes.size + 1 }
+  claim if succeeds {
+    every i in 0..sizes.size { result[i] + sizes[i] == result[i + 1] <= point_count }
+  }
+
   var bounds = List<Size>.filled(sizes.size + 1, 0), end: Size = 0
   for i, size in sizes {
+    invariant bounds[i] == end == sizes[..i].sum() and end <= point_count
+    invariant every j in 0..i { bounds[j] + sizes[j] == bounds[j + 1] <= point_count }
+
     if size > point_count - end { fail :points_missing }
     end += size
     bounds[i + 1] = end
@@ -59,9 +79,17 @@ const points_ahead = 200
 // Labels as many patches as there are lanes, or fewer. An undecidable patch leaves its lane empty.
 simd fn label_batch(points: [Point], bounds: [Size], edit surfaces: [Surface]) {
   require surfaces.size <= lanes, bounds.size == surfaces.size + 1
+  proved require every i in 0..surfaces.size { bounds[i] <= bounds[i + 1] <= points.size }
+
+  claim every i in 0..surfaces.size { answer_fits(surfaces[i], bounds[i + 1] - bounds[i]) }
 
   var batch = Batch.new(), reasons: [Reason?; lanes] = [none; lanes]
   for lane in 0..surfaces.size {
+    invariant every i in lane..lanes { reasons[i] is none }
+    invariant every i in 0..lane {
+      (reasons[i] is some(:too_few_points)) == (bounds[i + 1] - bounds[i] < min_points)
+    }
+
     patch = points[bounds[lane]..bounds[lane + 1]]
     if patch.size < min_points {
       reasons[lane] = :too_few_points
@@ -77,6 +105,8 @@ simd fn label_batch(points: [Point], bounds: [Size], edit surfaces: [Surface]) {
 
   values = batch.eigenvalues()
   for lane in 0..surfaces.size {
+    invariant every i in 0..lane { answer_fits(surfaces[i], bounds[i + 1] - bounds[i]) }
+
     surfaces[lane] = if reasons[lane] is some(reason) {
       Surface.undecidable(reason)
     } else {
@@ -89,6 +119,8 @@ simd fn label_batch(points: [Point], bounds: [Size], edit surfaces: [Surface]) {
 fn diagnose(patch: [Point]) -> Reason {
   require patch.size > 0
 
+  claim result is not :too_few_points
+
   hint.no_inline()
   if not patch.all(point => point.x.is_finite() and point.y.is_finite() and point.z.is_finite()) {
     :not_finite
@@ -97,4 +129,17 @@ fn diagnose(patch: [Point]) -> Reason {
   } else {
     :out_of_range
   }
+}
+
+// A patch is said to have too few points exactly when it has three or fewer. An answer is either
+// undecidable, with zeros for its eigenvalues, or has the label that its eigenvalues call for.
+// Those are in order, and none is negative or NaN.
+spec fn answer_fits(surface: Surface, size: Int) -> Bool {
+  values = surface.eigenvalues
+  (surface.label is :undecidable(:too_few_points)) == (size <= 3)
+    and if surface.label is :undecidable(_) {
+      values == Eigenvalues { largest: 0.0, middle: 0.0, smallest: 0.0 }
+    } else {
+      label_fits(surface) and values.largest >= values.middle >= values.smallest >= 0.0
+    }
 }

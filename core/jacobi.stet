@@ -52,6 +52,10 @@ const max_sweeps = 12
 
 // Returns the three eigenvalues of each lane's matrix, in no particular order.
 pub simd fn Batch.eigenvalues(self, sweeps: Int = max_sweeps) -> [Row; 3] {
+  claim every k in 0..lanes {
+    result[0][k] >= 0.0 and result[1][k] >= 0.0 and result[2][k] >= 0.0
+  }
+
   var xx = @xx, yy = @yy, zz = @zz, xy = @xy, xz = @xz, yz = @yz
   for _ in 0..sweeps {
     rotate(edit xx, edit yy, edit xy, edit xz, edit yz)
@@ -103,11 +107,13 @@ inline fn is_negligible(row: Row) -> Bool {
 // Undoes the division by the trace. A variance can't be negative, but rounding can leave one that
 // should be zero just below it.
 inline fn variances(diagonal: Row, trace: Row) -> Row {
-  var result = zeros
+  claim every k in 0..lanes { result[k] >= 0.0 }
+
+  var row = zeros
   for k in 0..lanes {
     variance = diagonal[k] * trace[k]
-    result[k] = if variance > 0.0 { variance } else { 0.0 }
+    row[k] = if variance > 0.0 { variance } else { 0.0 }
   }
 
-  result
+  row
 }
