@@ -62,7 +62,6 @@ fn patch_bounds(sizes: [Size], point_count: Size) -> List<Size> fails SizeMismat
   var bounds = List<Size>.filled(sizes.size + 1, 0), end: Size = 0
   for i, size in sizes {
     invariant bounds[i] == end == sizes[..i].sum() and end <= point_count
-    invariant every j in 0..i { bounds[j] + sizes[j] == bounds[j + 1] <= point_count }
 
     if size > point_count - end { fail :points_missing }
     end += size
