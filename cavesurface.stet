@@ -4,7 +4,6 @@ pub module
 
 must not panic
 
-import hint
 import ./core/covariance { covariance }
 import ./core/jacobi { Batch, lanes }
 import ./core/labels { label_fits }
@@ -120,7 +119,6 @@ fn diagnose(patch: [Point]) -> Reason {
 
   claim result is not :too_few_points
 
-  hint.no_inline()
   if not patch.all(point => point.x.is_finite() and point.y.is_finite() and point.z.is_finite()) {
     :not_finite
   } else if patch.all(point => point == patch[0]) {

@@ -1,6 +1,5 @@
 // Forms a patch's covariance matrix, with one point in each vector lane.
 
-import hint
 import ./jacobi { Matrix }
 
 // A survey point. All three coordinates have to be in the same unit.
@@ -25,7 +24,6 @@ pub inline fn covariance(points: [Point]) -> Matrix {
 
   // If that point was a stray, far from the rest, digits were lost all the same.
   if center.x * center.x + center.y * center.y + center.z * center.z > 16.0 * matrix.trace() {
-    hint.cold_path()
     nearer = Point { x: first.x + center.x, y: first.y + center.y, z: first.z + center.z }
     return spread_around(points, nearer).0
   }

@@ -1,6 +1,5 @@
 // Makes up survey patches whose true shape is known, for the examples and the tests.
 
-import arrays
 import cavesurface { Label, Point }
 import math { tau }
 import random { Rng }
@@ -17,15 +16,19 @@ pub type Placement { turns: [Turn; 3], to: Point }
 
 type Turn { cosine: F64, sine: F64 }
 
+fn Turn.random(edit rng: Rng) -> Turn {
+  angle = tau * rng.float()
+  Turn { cosine: angle.cos(), sine: angle.sin() }
+}
+
 fn Turn.apply(self, a: F64, b: F64) -> (F64, F64) {
   (@cosine * a - @sine * b, @sine * a + @cosine * b)
 }
 
 // Returns any orientation, at a place whose map coordinates are in the millions, as real ones are.
 pub fn Placement.random(edit rng: Rng) -> Placement {
-  angles = [tau * rng.float(), tau * rng.float(), tau * rng.float()]
   Placement {
-    turns: arrays.map(angles, angle => Turn { cosine: angle.cos(), sine: angle.sin() }),
+    turns: [Turn.random(edit rng), Turn.random(edit rng), Turn.random(edit rng)],
     to: Point { x: 8e5 * rng.float(), y: 9e6 * rng.float(), z: -2e3 * rng.float() },
   }
 }
