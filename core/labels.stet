@@ -23,7 +23,7 @@ pub data Surface { label: Label, eigenvalues: Eigenvalues }
 
 // An eigenvalue is large if the largest is at most this many times as big. The points then spread
 // at least about a third as far along its axis as they do along the longest.
-export const large_ratio = 10.0
+const large_ratio = 10.0
 
 // Returns the answer for a patch whose covariance matrix has these eigenvalues, in any order.
 pub fn Surface.of(a: F64, b: F64, c: F64) -> Surface {
