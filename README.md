@@ -1,3 +1,79 @@
 # cavesurface
 
-Labels each patch of a cave survey as wall, ridge or rubble, from the spread of its points.
+A Stet package that labels each patch of a cave survey as wall, ridge or rubble. It forms each
+patch's covariance matrix, and finds its three eigenvalues by Jacobi rotations, with sixteen matrices
+side by side in vector lanes.
+
+## Using it
+Add it to your project with `stet add PATH/TO/THIS/FOLDER caves/cavesurface`. Then pass all your
+points in one list, patch after patch, and the size of each patch in another.
+
+```stet
+import caves/cavesurface { Point }
+
+fn main() {
+  points = [
+    // The first patch is a square, and the second is a single point.
+    Point { x: 0.0, y: 0.0, z: 0.0 },
+    Point { x: 2.0, y: 0.0, z: 0.0 },
+    Point { x: 0.0, y: 0.0, z: 2.0 },
+    Point { x: 2.0, y: 0.0, z: 2.0 },
+    Point { x: 7.0, y: 7.0, z: 7.0 },
+  ]
+
+  for surface in cavesurface.label_patches(points, [4, 1]) {
+    values = surface.eigenvalues
+    Console.print("{surface.label}: {values.largest} {values.middle} {values.smallest}")
+  }
+}
+```
+```text
+wall: 1 1 0
+undecidable(too_few_points): 0 0 0
+```
+
+The call fails with a `SizeMismatch` if the sizes don't add up to the number of points. All three
+coordinates have to be in the same unit. Map coordinates in the millions are fine as they are.
+For a longer example, try `stet run examples/demo.stet`.
+
+## The labels
+The eigenvalues are the variances of a patch's points along its principal axes (divided by n, not
+n - 1). One is *large* if it's at least a tenth of the largest.
+
+| Label | When |
+|-|-|
+| `ridge` | One eigenvalue is large |
+| `wall` | Two are large. Any flat surface counts, so floors and ceilings are walls too |
+| `rubble` | All three are large |
+| `undecidable(too_few_points)` | The patch has fewer than 4 points |
+| `undecidable(not_finite)` | A coordinate is NaN or infinite |
+| `undecidable(no_spread)` | All its points are exactly the same |
+| `undecidable(out_of_range)` | Its total variance is over 1e290 or under 1e-290, near the ends of an F64's range |
+
+An undecidable patch gets the first reason that applies, and zeros for its eigenvalues.
+
+## Speed
+Half a million made-up patches of 24 to 48 points take about 25 ms on four cores of a 2.1 GHz Xeon,
+and 70 ms on one. The call uses every core, unless `STET_CORES` says otherwise. To time it:
+
+    stet build examples/benchmark.stet -o tmp/benchmark && tmp/benchmark
+
+## How sure it is
+**Proved,** for every input:
+- The call ends, and doesn't panic. It fails exactly when the sizes don't add up, and otherwise
+  gives as many answers as there are patches.
+- A patch is reported as having too few points exactly when it has three or fewer.
+- An answer is either undecidable, with zeros, or has the label that the table gives for the
+  eigenvalues beside it. Those are in order, and none is negative or NaN.
+
+**Only tested:**
+- That the eigenvalues are the right ones. On patches of a few dozen points they agree with a plain
+  version (tests/plain.stet) to within 1e-13 of the largest. So read one that's smaller than that
+  as zero. Rounding grows with a patch's size, and was 4e-12 for one of 16 million points.
+- That moving or turning a patch leaves its label alone, away from a boundary. Moving a patch rounds
+  its coordinates, so the boundary is as wide as that rounding is beside the patch's size.
+- That the other three reasons for being undecidable are given when they apply, and only then.
+- That a patch gets the same answer, to the last bit, alone and beside any others.
+
+test/half_million.sh also checks an optimized build: each of half a million patches is compared
+with the plain version, and with its own answer when it is alone.
