@@ -43,24 +43,53 @@ pub fn Placement.apply(self, point: Point) -> Point {
 
 pub data Survey { points: List<Point> = [], sizes: List<Size> = [], shapes: List<Shape> = [] }
 
-// Returns a survey whose patches have 24 to 48 points each.
-pub fn survey(patch_count: Size, seed: u64) -> Survey {
+// Returns a survey whose patches have `fewest` to `most` points each.
+pub fn survey(patch_count: Size, seed: u64, fewest: Size = 24, most: Size = 48) -> Survey {
   var rng = random.new(seed), made = Survey {}
   for _ in 0..patch_count {
     shape = Shape.all[rng.below(Shape.all.size)]
-    size = rng.between(24, 48)
-    placement = Placement.random(edit rng)
-    for _ in 0..size {
-      made.points.push(placement.apply(Point {
-        x: shape.length * rng.float(),
-        y: shape.width * rng.float(),
-        z: shape.depth * rng.float(),
-      }))
-    }
-
-    made.sizes.push(size)
-    made.shapes.push(shape)
+    made.add_patch(shape, rng.between(fewest, most), edit rng)
   }
 
   made
+}
+
+// Returns a survey as it comes from the field. Most patches have 24 to 48 points, some have far
+// fewer or far more, and one in a thousand is spoiled.
+pub fn whole_survey(patch_count: Size, seed: u64) -> Survey {
+  var rng = random.new(seed), made = Survey {}
+  for _ in 0..patch_count {
+    shape = Shape.all[rng.below(Shape.all.size)]
+    size = match rng.below(100) {
+      0..=9 => rng.between(4, 23)
+      10..=14 => rng.between(0, 3)
+      15 => rng.between(100, 400)
+      else => rng.between(24, 48)
+    }
+
+    start = made.points.size
+    made.add_patch(shape, size, edit rng)
+    if size > 0 and rng.below(1000) == 0 { spoil(edit made.points[start..], edit rng) }
+  }
+
+  made
+}
+
+fn Survey.add_patch(edit self, shape: Shape, size: Size, edit rng: Rng) {
+  placement = Placement.random(edit rng)
+  for _ in 0..size {
+    @points.push(placement.apply(Point {
+      x: shape.length * rng.float(),
+      y: shape.width * rng.float(),
+      z: shape.depth * rng.float(),
+    }))
+  }
+
+  @sizes.push(size)
+  @shapes.push(shape)
+}
+
+// Takes away a patch's spread, or one of its coordinates.
+fn spoil(edit patch: [Point], edit rng: Rng) {
+  if rng.below(2) == 0 { patch.fill(patch[0]) } else { patch[rng.below(patch.size)].y = F64.nan() }
 }
