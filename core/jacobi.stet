@@ -42,67 +42,129 @@ pub inline fn Batch.set(edit self, lane: Int, matrix: Matrix) {
   (@xy[lane], @xz[lane], @yz[lane]) = (matrix.xy * scale, matrix.xz * scale, matrix.yz * scale)
 }
 
-// An entry off the diagonal that's no larger than this moves no eigenvalue by more than the
-// rounding of the trace did.
-const negligible = 1e-16
+// What's left of each lane's matrix after its first rotation. The entry that was cleared last is
+// zero, so one axis, the hub, is coupled to the other two, and they aren't coupled to each other.
+// The signs of those two entries don't affect an eigenvalue, so only their squares are kept, which
+// saves each rotation a square root.
+type Chain {
+  // The diagonal.
+  hub: Row = zeros,
+  near: Row = zeros,
+  far: Row = zeros,
+  // The squares of the entries between the hub and the others. The nearer one's is the larger.
+  near_square: Row = zeros,
+  far_square: Row = zeros,
+}
 
-// Sweeps stop when every lane has settled, which nearly always takes three or four. Each one
-// roughly squares what's left off the diagonal, so this limit is far more than a matrix needs.
-const max_sweeps = 12
+// An error of this size is less than the rounding of the trace.
+const rounding = 1e-16
+
+// An entry or a gap of this size can't show in an eigenvalue.
+const negligible = 1e-20
+
+// Nearly every matrix has settled after this many rotations, so no time goes on asking sooner.
+const usual_rotations = 9
+
+// Each rotation roughly multiplies the two entries that are left, so this limit is far more than a
+// matrix needs.
+const max_rotations = 36
 
 // Returns the three eigenvalues of each lane's matrix, in no particular order.
-pub simd fn Batch.eigenvalues(self, sweeps: Int = max_sweeps) -> [Row; 3] {
-  claim every k in 0..lanes {
+pub simd fn Batch.eigenvalues(self, rotations: Int = max_rotations) -> [Row; 3] {
+  tested claim every k in 0..lanes {
     result[0][k] >= 0.0 and result[1][k] >= 0.0 and result[2][k] >= 0.0
   }
 
-  var xx = @xx, yy = @yy, zz = @zz, xy = @xy, xz = @xz, yz = @yz
-  for _ in 0..sweeps {
-    rotate(edit xx, edit yy, edit xy, edit xz, edit yz)
-    rotate(edit xx, edit zz, edit xz, edit xy, edit yz)
-    rotate(edit yy, edit zz, edit yz, edit xy, edit xz)
-
-    // The last rotation has just cleared yz.
-    if is_negligible(xy) and is_negligible(xz) { break }
+  var chain = @rotated()
+  for _ in 1..usual_rotations { chain.rotate() }
+  for _ in usual_rotations..rotations {
+    if chain.settle() { break }
+    chain.rotate()
   }
 
-  [variances(xx, @trace), variances(yy, @trace), variances(zz, @trace)]
+  [variances(chain.hub, @trace), variances(chain.near, @trace), variances(chain.far, @trace)]
 }
 
-// Turns the axes p and q until the entry pq is zero. The third axis is r.
-inline fn rotate(edit pp: Row, edit qq: Row, edit pq: Row, edit pr: Row, edit qr: Row) {
+// The smaller of the turns that clear the entry between two axes, p and q.
+type Rotation {
+  // What p's diagonal entry gains and q's loses.
+  shift: F64,
+  // The angle's tangent is the entry divided by this.
+  adjacent: F64,
+  // One over the square of that triangle's hypotenuse.
+  scale: F64,
+  sine_squared: F64,
+}
+
+// `square` is the square of the entry to clear. If it's zero, the rotation changes nothing.
+inline fn Rotation.new(pp: F64, qq: F64, square: F64) -> Rotation {
+  // The gap is kept from zero so that nothing is divided by zero.
+  half_gap = (pp - qq).abs().mul_add(0.5, negligible)
+  radius = half_gap.mul_add(half_gap, square).sqrt()
+  adjacent = half_gap + radius
+  scale = 1.0 / adjacent.mul_add(adjacent, square)
+  sine_squared = square * scale
+  diameter = if pp < qq { -2.0 * radius } else { 2.0 * radius }
+  Rotation {
+    shift: diameter * sine_squared,
+    adjacent: if pp < qq { -adjacent } else { adjacent },
+    scale,
+    sine_squared,
+  }
+}
+
+// Clears xy, which makes z the hub.
+inline fn Batch.rotated(self) -> Chain {
+  var chain = Chain { hub: @zz }
   for k in 0..lanes {
-    // Where pq is negligible, these values make the cosine exactly 1 and the sine exactly 0. So a
-    // lane that has settled keeps its answer to the last bit, however long the others take.
-    is_needed = pq[k].abs() > negligible
-    off = if is_needed { pq[k] } else { 0.0 }
-    half_gap = if is_needed { 0.5 * (qq[k] - pp[k]) } else { 1.0 }
+    turn = Rotation(@xx[k], @yy[k], @xy[k] * @xy[k])
+    (xx, yy) = (@xx[k] + turn.shift, @yy[k] - turn.shift)
+    xz = turn.adjacent.mul_add(@xz[k], @xy[k] * @yz[k])
+    yz = turn.adjacent.mul_add(@yz[k], -@xy[k] * @xz[k])
+    (xz_square, yz_square) = (xz * xz * turn.scale, yz * yz * turn.scale)
 
-    // The smaller angle that clears pq has the tangent off / adjacent, with half_gap's sign. Going
-    // straight to its sine and cosine takes one division, where the usual formula takes three.
-    radius = (half_gap * half_gap + off * off).sqrt()
-    adjacent = half_gap.abs() + radius
-    scale = 1.0 / (2.0 * radius * adjacent).sqrt()
-    cosine = adjacent * scale
-    sine = (if half_gap < 0.0 { -off } else { off }) * scale
+    is_x_near = xz_square > yz_square
+    chain.near[k] = if is_x_near { xx } else { yy }
+    chain.far[k] = if is_x_near { yy } else { xx }
+    chain.near_square[k] = if is_x_near { xz_square } else { yz_square }
+    chain.far_square[k] = if is_x_near { yz_square } else { xz_square }
+  }
 
-    // This is the tangent times pq.
-    shift = (2.0 * radius * sine * sine).copysign(half_gap)
-    pp[k] -= shift
-    qq[k] += shift
-    pq[k] = 0.0
-    (pr[k], qr[k]) = (cosine * pr[k] - sine * qr[k], sine * pr[k] + cosine * qr[k])
+  chain
+}
+
+// Clears the larger entry. The other is shared out between the two axes that were turned, so the
+// far axis becomes the hub. The old hub keeps the larger share, since the turn is at most 45°.
+inline fn Chain.rotate(edit self) {
+  for k in 0..lanes {
+    turn = Rotation(@hub[k], @near[k], @near_square[k])
+    (@hub[k], @near[k], @far[k]) = (@far[k], @hub[k] + turn.shift, @near[k] - turn.shift)
+
+    // What's negligible is dropped, or it would shrink to a subnormal number, and those are slow.
+    share = @far_square[k] * turn.sine_squared
+    @near_square[k] = @far_square[k] - share
+    @far_square[k] = if share > negligible * negligible { share } else { 0.0 }
   }
 }
 
-inline fn is_negligible(row: Row) -> Bool {
+// Clears both entries of each lane where they no longer matter, and says whether that's all lanes.
+// Such a lane then keeps its answer to the last bit, however long the others take.
+inline fn Chain.settle(edit self) -> Bool {
   var unsettled: u64 = 0
   for k in 0..lanes {
-    unsettled |= if row[k].abs() > negligible { 1 } else { 0 }
+    is_needed =
+      matters(@near_square[k], @hub[k] - @near[k]) | matters(@far_square[k], @hub[k] - @far[k])
+    @near_square[k] = if is_needed { @near_square[k] } else { 0.0 }
+    @far_square[k] = if is_needed { @far_square[k] } else { 0.0 }
+    unsettled |= if is_needed { 1 } else { 0 }
   }
 
   unsettled == 0
 }
+
+// An entry moves an eigenvalue by at most its own size, and at most its square over the gap
+// between its two diagonal entries.
+inline fn matters(square: F64, gap: F64) -> Bool { square > rounding * (gap.abs() + rounding) }
 
 // Undoes the division by the trace. A variance can't be negative, but rounding can leave one that
 // should be zero just below it.

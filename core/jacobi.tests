@@ -6,10 +6,10 @@ fn matrix_of(a: plain.Square) -> Matrix {
 }
 
 // Returns each matrix's eigenvalues, from largest to smallest.
-fn solve(squares: [plain.Square], sweeps: Int = max_sweeps) -> List<[F64; 3]> {
+fn solve(squares: [plain.Square], rotations: Int = max_rotations) -> List<[F64; 3]> {
   var batch = Batch.new()
   for lane, square in squares { batch.set(lane, matrix_of(square)) }
-  rows = batch.eigenvalues(sweeps)
+  rows = batch.eigenvalues(rotations)
   List.filled_by(squares.size, lane => {
     var values = [rows[0][lane], rows[1][lane], rows[2][lane]]
     values.sort_by(value => -value)
@@ -71,7 +71,7 @@ test "a lane's answer is the same to the last bit with or without the others" (s
   for lane, found in solve(squares) { expect found == solve([squares[lane]])[0] }
 }
 
-test "half of the sweeps that are allowed are enough" (seed: u64) {
+test "half of the rotations that are allowed are enough" (seed: u64) {
   squares = awkward_matrices(seed)
-  expect solve(squares, sweeps: max_sweeps / 2) == solve(squares, sweeps: 100)
+  expect solve(squares, rotations: max_rotations / 2) == solve(squares, rotations: 300)
 }
