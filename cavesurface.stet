@@ -4,8 +4,8 @@ pub module
 
 must not panic
 
-import ./core/covariance { covariance }
-import ./core/jacobi { Batch, lanes }
+import ./core/covariance { Patches, covariances }
+import ./core/jacobi { lanes }
 import ./core/labels { label_fits }
 
 pub type Point = covariance.Point
@@ -71,42 +71,26 @@ fn patch_bounds(sizes: [Size], point_count: Size) -> List<Size> fails SizeMismat
   bounds
 }
 
-// How far ahead of the patch in hand its points are fetched from memory.
-const points_ahead = 200
-
-// Labels as many patches as there are lanes, or fewer. An undecidable patch leaves its lane empty.
+// Labels as many patches as there are lanes, or fewer.
 simd fn label_batch(points: [Point], bounds: [Size], edit surfaces: [Surface]) {
   require surfaces.size <= lanes, bounds.size == surfaces.size + 1
   proved require every i in 0..surfaces.size { bounds[i] <= bounds[i + 1] <= points.size }
 
-  claim every i in 0..surfaces.size { answer_fits(surfaces[i], bounds[i + 1] - bounds[i]) }
+  tested claim every i in 0..surfaces.size { answer_fits(surfaces[i], bounds[i + 1] - bounds[i]) }
 
-  var batch = Batch.new(), reasons: [Reason?; lanes] = [none; lanes]
+  var patches = Patches { count: surfaces.size }
   for lane in 0..surfaces.size {
-    invariant every i in lane..lanes { reasons[i] is none }
-    invariant every i in 0..lane {
-      (reasons[i] is some(:too_few_points)) == (bounds[i + 1] - bounds[i] < min_points)
-    }
-
-    patch = points[bounds[lane]..bounds[lane + 1]]
-    if patch.size < min_points {
-      reasons[lane] = :too_few_points
-      continue
-    }
-
-    // Reading the points is most of the work, so ask for later ones now. Two fit in a cache line.
-    for i in bounds[lane]..bounds[lane + 1] by 2 { points.prefetch(i + points_ahead) }
-
-    matrix = covariance(patch)
-    if matrix.is_in_range() { batch.set(lane, matrix) } else { reasons[lane] = diagnose(patch) }
+    (patches.starts[lane], patches.ends[lane]) = (bounds[lane], bounds[lane + 1])
   }
 
-  values = batch.eigenvalues()
+  matrices = covariances(points, patches)
+  values = matrices.eigenvalues()
   for lane in 0..surfaces.size {
-    invariant every i in 0..lane { answer_fits(surfaces[i], bounds[i + 1] - bounds[i]) }
-
-    surfaces[lane] = if reasons[lane] is some(reason) {
-      Surface.undecidable(reason)
+    patch = points[bounds[lane]..bounds[lane + 1]]
+    surfaces[lane] = if patch.size < min_points {
+      Surface.undecidable(:too_few_points)
+    } else if not matrices.is_in_range(lane) {
+      Surface.undecidable(diagnose(patch))
     } else {
       Surface.of(values[0][lane], values[1][lane], values[2][lane])
     }

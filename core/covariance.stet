@@ -1,118 +1,279 @@
-// Forms a patch's covariance matrix, with one point in each vector lane.
+// Forms the covariance matrices of a batch of patches. A patch is added up eight points at a time,
+// and its totals then go into its own lane of the batch.
 
-import ./jacobi { Matrix }
+import masks
+import ./jacobi { Matrices, Row, lanes, zeros }
 
 // A survey point. All three coordinates have to be in the same unit.
 pub data Point { x: F64, y: F64, z: F64 }
 
-// How many points are added at a time.
-const width = 4
+// Which of a survey's points each lane's patch has. Only the first `count` lanes are used.
+pub data Patches {
+  count: Size where it <= lanes,
+  starts: [Size; lanes] = [0; lanes],
+  ends: [Size; lanes] = [0; lanes],
+}
 
-type Row = [F64; width]
+pub spec fn Patches.are_within(self, point_count: Int) -> Bool {
+  every lane in 0..@count { @starts[lane] <= @ends[lane] <= point_count }
+}
 
-const zeros: Row = [0.0; width]
-
-// Returns the mean product of each pair of coordinates, as measured from the points' center. It's
-// exactly zero if all the points are the same, and has a NaN on its diagonal if one isn't finite.
-pub inline fn covariance(points: [Point]) -> Matrix {
-  require points.size >= width
+// Returns the mean product of each pair of coordinates, as measured from the patch's center. It's
+// exactly zero if all the points are the same, and has a NaN on its diagonal if one isn't finite,
+// or if there are none.
+pub inline fn covariances(points: [Point], patches: Patches) -> Matrices {
+  proved require patches.are_within(points.size)
 
   // Survey coordinates can be millions of times a patch's size, and their squares would drown its
   // spread. Measuring from one of its own points avoids that, and needs only one pass.
-  first = points[0]
-  (matrix, center) = spread_around(points, first)
-
-  // If that point was a stray, far from the rest, digits were lost all the same.
-  if center.x * center.x + center.y * center.y + center.z * center.z > 16.0 * matrix.trace() {
-    nearer = Point { x: first.x + center.x, y: first.y + center.y, z: first.z + center.z }
-    return spread_around(points, nearer).0
+  var totals = Totals {}
+  for lane in 0..patches.count {
+    (start, end) = (patches.starts[lane], patches.ends[lane])
+    if start < end {
+      totals.set(lane, sums_around(points, start, end, points[start]))
+    }
   }
 
-  matrix
+  spread = totals.spread(patches)
+  if spread.has_stray() { return without_strays(points, patches, edit totals) }
+  spread.matrices
 }
 
-// Returns the covariance matrix, and where the points' center is as measured from `origin`.
-inline fn spread_around(points: [Point], origin: Point) -> (Matrix, Point) {
-  require points.size >= width
+// If a patch's first point was a stray, far from the rest, digits were lost all the same. So this
+// measures those patches again, from their centers.
+simd fn without_strays(points: [Point], patches: Patches, edit totals: Totals) -> Matrices {
+  proved require patches.are_within(points.size)
 
-  var sums = Sums {}, done: Size = 0
-  while done + width < points.size {
-    sums.add(offsets(points, done, origin))
-    done += width
+  spread = totals.spread(patches)
+  for lane in 0..patches.count {
+    (start, end) = (patches.starts[lane], patches.ends[lane])
+    if start < end and spread.is_stray(lane) {
+      first = points[start]
+      center = Point {
+        x: first.x + spread.x[lane],
+        y: first.y + spread.y[lane],
+        z: first.z + spread.z[lane],
+      }
+
+      totals.set(lane, sums_around(points, start, end, center))
+    }
   }
 
-  // The last row ends at the last point, so it may overlap those that were already added.
-  last = points.size - width
-  sums.add(offsets(points, last, origin).without_first(done - last))
-
-  share = 1.0 / F64(points.size)
-  center = Point { x: total(sums.x) * share, y: total(sums.y) * share, z: total(sums.z) * share }
-  matrix = Matrix {
-    xx: total(sums.xx) * share - center.x * center.x,
-    yy: total(sums.yy) * share - center.y * center.y,
-    zz: total(sums.zz) * share - center.z * center.z,
-    xy: total(sums.xy) * share - center.x * center.y,
-    xz: total(sums.xz) * share - center.x * center.z,
-    yz: total(sums.yz) * share - center.y * center.z,
-  }
-
-  (matrix, center)
+  totals.spread(patches).matrices
 }
 
-// A row of points, as measured from an origin.
-type Offsets { x: Row = zeros, y: Row = zeros, z: Row = zeros }
+// How many points are added at a time.
+const width = 8
+
+type Vector = [F64; width]
+
+const nothing: Vector = [0.0; width]
+
+// How far ahead of the points in hand others are fetched from memory.
+const points_ahead = 200
+
+inline fn sums_around(points: [Point], start: Size, end: Size, origin: Point) -> Sums {
+  require start < end <= points.size
+
+  // The first vector takes the odd points, so that all the others are full.
+  odd = (end - start - 1) % width + 1
+  var sums = Sums.of(first_offsets(points, start, odd, origin)), at = start + odd
+  fetch(points, start + points_ahead)
+  while at + width <= end {
+    fetch(points, at + points_ahead)
+    sums.add(offsets(points, at, origin))
+    at += width
+  }
+
+  sums
+}
+
+// Asks for a vector's worth of points, which is three cache lines.
+inline fn fetch(points: [Point], at: Int) {
+  points.prefetch(at)
+  points.prefetch(at + 3)
+  points.prefetch(at + 6)
+}
+
+// A vector of points, as measured from an origin.
+type Offsets { x: Vector = nothing, y: Vector = nothing, z: Vector = nothing }
 
 inline fn offsets(points: [Point], start: Size, origin: Point) -> Offsets {
   require start + width <= points.size
 
-  var row = Offsets {}
+  var found = Offsets {}
   for k in 0..width {
-    row.x[k] = points[start + k].x - origin.x
-    row.y[k] = points[start + k].y - origin.y
-    row.z[k] = points[start + k].z - origin.z
+    found.x[k] = points[start + k].x - origin.x
+    found.y[k] = points[start + k].y - origin.y
+    found.z[k] = points[start + k].z - origin.z
   }
 
-  row
+  found
 }
 
-// Puts the first `count` points at the origin, where they add nothing to any sum.
-inline fn Offsets.without_first(self, count: Int) -> Offsets {
-  var row = Offsets {}
-  for k in 0..width {
-    row.x[k] = if k < count { 0.0 } else { @x[k] }
-    row.y[k] = if k < count { 0.0 } else { @y[k] }
-    row.z[k] = if k < count { 0.0 } else { @z[k] }
+// Like `offsets`, but those after the first `count` are zero, and so add nothing to any sum.
+inline fn first_offsets(points: [Point], start: Size, count: Size, origin: Point) -> Offsets {
+  require 0 < count <= width, start + count <= points.size
+
+  all = if start + width <= points.size {
+    offsets(points, start, origin)
+  } else {
+    offsets(padded(points[start..]), 0, origin)
   }
 
-  row
+  var found = Offsets {}
+  for k in 0..width {
+    found.x[k] = if k < count { all.x[k] } else { 0.0 }
+    found.y[k] = if k < count { all.y[k] } else { 0.0 }
+    found.z[k] = if k < count { all.z[k] } else { 0.0 }
+  }
+
+  found
 }
 
-// Each lane's running totals of the offsets and of their products.
+// Makes a whole vector of the survey's last few points.
+fn padded(last: [Point]) -> [Point; width] {
+  require 0 < last.size <= width
+
+  var all = [last[0]; width]
+  all[..last.size].copy_from(last)
+  all
+}
+
+// Running totals of one patch's offsets and of their products, each in eight parts.
 type Sums {
-  x: Row = zeros,
-  y: Row = zeros,
-  z: Row = zeros,
-  xx: Row = zeros,
-  yy: Row = zeros,
-  zz: Row = zeros,
-  xy: Row = zeros,
-  xz: Row = zeros,
-  yz: Row = zeros,
+  x: Vector,
+  y: Vector,
+  z: Vector,
+  xx: Vector = nothing,
+  yy: Vector = nothing,
+  zz: Vector = nothing,
+  xy: Vector = nothing,
+  xz: Vector = nothing,
+  yz: Vector = nothing,
 }
 
-inline fn Sums.add(edit self, row: Offsets) {
+inline fn Sums.of(first: Offsets) -> Sums {
+  var sums = Sums { x: first.x, y: first.y, z: first.z }
   for k in 0..width {
-    (x, y, z) = (row.x[k], row.y[k], row.z[k])
+    (x, y, z) = (first.x[k], first.y[k], first.z[k])
+    (sums.xx[k], sums.yy[k], sums.zz[k]) = (x * x, y * y, z * z)
+    (sums.xy[k], sums.xz[k], sums.yz[k]) = (x * y, x * z, y * z)
+  }
+
+  sums
+}
+
+inline fn Sums.add(edit self, more: Offsets) {
+  for k in 0..width {
+    (x, y, z) = (more.x[k], more.y[k], more.z[k])
     @x[k] += x
     @y[k] += y
     @z[k] += z
-    @xx[k] += x * x
-    @yy[k] += y * y
-    @zz[k] += z * z
-    @xy[k] += x * y
-    @xz[k] += x * z
-    @yz[k] += y * z
+    @xx[k] = x.mul_add(x, @xx[k])
+    @yy[k] = y.mul_add(y, @yy[k])
+    @zz[k] = z.mul_add(z, @zz[k])
+    @xy[k] = x.mul_add(y, @xy[k])
+    @xz[k] = x.mul_add(z, @xz[k])
+    @yz[k] = y.mul_add(z, @yz[k])
   }
 }
 
-inline fn total(row: Row) -> F64 { (row[0] + row[2]) + (row[1] + row[3]) }
+// The sums of each lane's patch. Eight of the nine are added up into one vector, in the order that
+// Sums has them. The ninth is left in parts, to be added up along with those of other lanes.
+type Totals {
+  first_eight: [Vector; lanes] = [nothing; lanes],
+  yz: [Vector; lanes] = [nothing; lanes],
+}
+
+inline fn Totals.set(edit self, lane: Int, sums: Sums) {
+  require 0 <= lane < lanes
+
+  all = total_each([sums.x, sums.y, sums.z, sums.xx, sums.yy, sums.zz, sums.xy, sums.xz])
+  for k in 0..width { @first_eight[lane][k] = all[k] }
+  for k in 0..width { @yz[lane][k] = sums.yz[k] }
+}
+
+// Each lane's covariance matrix, and where its patch's center is as measured from the origin.
+type Spread { matrices: Matrices = Matrices {}, x: Row = zeros, y: Row = zeros, z: Row = zeros }
+
+inline fn Totals.spread(self, patches: Patches) -> Spread {
+  var spread = Spread {}
+  for group in 0..lanes / width {
+    first = group * width
+    sums = transposed(eight_of(@first_eight, first))
+    yz = total_each(eight_of(@yz, first))
+    for k in 0..width {
+      lane = first + k
+      share = 1.0 / F64(patches.ends[lane] - patches.starts[lane])
+      (x, y, z) = (sums[0][k] * share, sums[1][k] * share, sums[2][k] * share)
+      (spread.x[lane], spread.y[lane], spread.z[lane]) = (x, y, z)
+      spread.matrices.xx[lane] = sums[3][k] * share - x * x
+      spread.matrices.yy[lane] = sums[4][k] * share - y * y
+      spread.matrices.zz[lane] = sums[5][k] * share - z * z
+      spread.matrices.xy[lane] = sums[6][k] * share - x * y
+      spread.matrices.xz[lane] = sums[7][k] * share - x * z
+      spread.matrices.yz[lane] = yz[k] * share - y * z
+    }
+  }
+
+  spread
+}
+
+// Whether the origin was over four standard deviations from the center.
+inline fn Spread.is_stray(self, lane: Int) -> Bool {
+  require 0 <= lane < lanes
+
+  @x[lane] * @x[lane] + @y[lane] * @y[lane] + @z[lane] * @z[lane] > 16.0 * @matrices.trace(lane)
+}
+
+inline fn Spread.has_stray(self) -> Bool { masks.bitmask_x16(lane => @is_stray(lane)) != 0 }
+
+inline fn eight_of(all: [Vector; lanes], first: Int) -> [Vector; width] {
+  require 0 <= first <= lanes - width
+
+  [
+    all[first],
+    all[first + 1],
+    all[first + 2],
+    all[first + 3],
+    all[first + 4],
+    all[first + 5],
+    all[first + 6],
+    all[first + 7],
+  ]
+}
+
+// Returns the sum of each vector's items.
+inline fn total_each(v: [Vector; width]) -> Vector {
+  low = pair_sums(pair_sums(v[0], v[1]), pair_sums(v[2], v[3]))
+  high = pair_sums(pair_sums(v[4], v[5]), pair_sums(v[6], v[7]))
+  pair_sums(low, high)
+}
+
+inline fn pair_sums(a: Vector, b: Vector) -> Vector {
+  (even, odd) = unzipped(a, b)
+  var sums = nothing
+  for k in 0..width { sums[k] = even[k] + odd[k] }
+  sums
+}
+
+inline fn transposed(v: [Vector; width]) -> [Vector; width] { dealt(dealt(dealt(v))) }
+
+// Deals the 64 items into two piles, and puts one after the other.
+inline fn dealt(v: [Vector; width]) -> [Vector; width] {
+  (a, b, c, d) =
+    (unzipped(v[0], v[1]), unzipped(v[2], v[3]), unzipped(v[4], v[5]), unzipped(v[6], v[7]))
+  [a.0, b.0, c.0, d.0, a.1, b.1, c.1, d.1]
+}
+
+// Returns the items of `a` and then `b` that are at even places, and those that are at odd ones.
+inline fn unzipped(a: Vector, b: Vector) -> (Vector, Vector) {
+  var even = nothing, odd = nothing
+  for k in 0..width {
+    even[k] = if 2 * k < width { a[2 * k] } else { b[2 * k - width] }
+    odd[k] = if 2 * k < width { a[2 * k + 1] } else { b[2 * k + 1 - width] }
+  }
+
+  (even, odd)
+}

@@ -1,6 +1,25 @@
 import random
 import /tests/plain
 
+data Matrix { xx: F64, yy: F64, zz: F64, xy: F64, xz: F64, yz: F64 }
+
+// Returns the matrix of the points from `start` up to `end`, as it's found in this lane.
+fn covariance_in(lane: Int, points: [Point], start: Size, end: Size) -> Matrix {
+  var patches = Patches { count: lane + 1 }
+  (patches.starts[lane], patches.ends[lane]) = (start, end)
+  all = covariances(points, patches)
+  Matrix {
+    xx: all.xx[lane],
+    yy: all.yy[lane],
+    zz: all.zz[lane],
+    xy: all.xy[lane],
+    xz: all.xz[lane],
+    yz: all.yz[lane],
+  }
+}
+
+fn covariance(points: [Point]) -> Matrix { covariance_in(0, points, 0, points.size) }
+
 fn agrees_with_plain(points: [Point], tolerance: F64) -> Bool {
   found = covariance(points)
   wanted = plain.covariance(points)
@@ -44,4 +63,11 @@ test "a stray first point costs no digits" {
 test "copies of one point have exactly no spread" {
   points = List.filled(each(4..12), Point { x: 0.1, y: 5_123_456.7, z: -1e300 })
   expect covariance(points) == Matrix { xx: 0.0, yy: 0.0, zz: 0.0, xy: 0.0, xz: 0.0, yz: 0.0 }
+}
+
+test "a matrix is the same in every lane, whatever points are on either side of its patch" {
+  patch = cloud(each(4, 7, 8, 9, 16, 21), 5e6, 1)
+  junk = List.filled(each(1, 9), Point { x: F64.nan(), y: F64.infinity(), z: 1e300 })
+  found = covariance_in(each(0..lanes), junk + patch + junk, junk.size, junk.size + patch.size)
+  expect found == covariance(patch)
 }

@@ -4,20 +4,13 @@
 // processor has other work while it waits for a square root.
 pub const lanes = 16
 
-// A symmetric three-by-three matrix.
-pub data Matrix { xx: F64, yy: F64, zz: F64, xy: F64, xz: F64, yz: F64 }
-
-pub fn Matrix.trace(self) -> F64 { @xx + @yy + @zz }
-
 // One number for each lane.
 pub type Row = [F64; lanes]
 
-const zeros: Row = [0.0; lanes]
+pub const zeros: Row = [0.0; lanes]
 
-// A matrix in each lane, divided by its trace, so that squaring an entry can't overflow. A lane
-// that's never set holds zeros, and needs no rotations.
-pub type Batch {
-  trace: Row = zeros,
+// A symmetric three-by-three matrix in each lane.
+pub data Matrices {
   xx: Row = zeros,
   yy: Row = zeros,
   zz: Row = zeros,
@@ -26,20 +19,18 @@ pub type Batch {
   yz: Row = zeros,
 }
 
-pub fn Batch.new() -> Batch { Batch {} }
+pub inline fn Matrices.trace(self, lane: Int) -> F64 {
+  require 0 <= lane < lanes
 
-// Whether a Batch can take this matrix. The range is an F64's, less the room that's needed to keep
-// every digit and to add up a patch's squares. It's false for a NaN on the diagonal.
-pub fn Matrix.is_in_range(self) -> Bool { 1e-290 <= @trace() <= 1e290 }
+  @xx[lane] + @yy[lane] + @zz[lane]
+}
 
-pub inline fn Batch.set(edit self, lane: Int, matrix: Matrix) {
-  require 0 <= lane < lanes, matrix.is_in_range()
+// Whether this lane's eigenvalues can be found. The range is an F64's, less the room that's needed
+// to keep every digit and to add up a patch's squares. It's false for a NaN on the diagonal.
+pub inline fn Matrices.is_in_range(self, lane: Int) -> Bool {
+  require 0 <= lane < lanes
 
-  trace = matrix.trace()
-  scale = 1.0 / trace
-  @trace[lane] = trace
-  (@xx[lane], @yy[lane], @zz[lane]) = (matrix.xx * scale, matrix.yy * scale, matrix.zz * scale)
-  (@xy[lane], @xz[lane], @yz[lane]) = (matrix.xy * scale, matrix.xz * scale, matrix.yz * scale)
+  (1e-290 <= @trace(lane)) & (@trace(lane) <= 1e290)
 }
 
 // What's left of each lane's matrix after its first rotation. The entry that was cleared last is
@@ -69,20 +60,40 @@ const usual_rotations = 9
 // matrix needs.
 const max_rotations = 36
 
-// Returns the three eigenvalues of each lane's matrix, in no particular order.
-pub simd fn Batch.eigenvalues(self, rotations: Int = max_rotations) -> [Row; 3] {
+// Returns the three eigenvalues of each lane's matrix, in no particular order. They mean nothing
+// for a lane that isn't in range.
+pub inline fn Matrices.eigenvalues(self, rotations: Int = max_rotations) -> [Row; 3] {
   tested claim every k in 0..lanes {
     result[0][k] >= 0.0 and result[1][k] >= 0.0 and result[2][k] >= 0.0
   }
 
-  var chain = @rotated()
+  (scaled, units) = @scaled()
+  var chain = scaled.rotated()
   for _ in 1..usual_rotations { chain.rotate() }
   for _ in usual_rotations..rotations {
     if chain.settle() { break }
     chain.rotate()
   }
 
-  [variances(chain.hub, @trace), variances(chain.near, @trace), variances(chain.far, @trace)]
+  [variances(chain.hub, units), variances(chain.near, units), variances(chain.far, units)]
+}
+
+// The bits of an F64 that hold its exponent.
+const exponent_bits: u64 = 0x7ff << 52
+
+// Returns each matrix divided by a power of two, and that power. This is exact, and brings the
+// trace to between 1 and 2, so that squaring an entry can't overflow.
+inline fn Matrices.scaled(self) -> (Matrices, Row) {
+  var scaled = Matrices {}, units = zeros
+  for k in 0..lanes {
+    exponent = @trace(k).bits() & exponent_bits
+    units[k] = F64.from_bits(exponent)
+    scale = 0.5 * F64.from_bits(exponent_bits - exponent)
+    (scaled.xx[k], scaled.yy[k], scaled.zz[k]) = (@xx[k] * scale, @yy[k] * scale, @zz[k] * scale)
+    (scaled.xy[k], scaled.xz[k], scaled.yz[k]) = (@xy[k] * scale, @xz[k] * scale, @yz[k] * scale)
+  }
+
+  (scaled, units)
 }
 
 // The smaller of the turns that clear the entry between two axes, p and q.
@@ -114,7 +125,7 @@ inline fn Rotation.new(pp: F64, qq: F64, square: F64) -> Rotation {
 }
 
 // Clears xy, which makes z the hub.
-inline fn Batch.rotated(self) -> Chain {
+inline fn Matrices.rotated(self) -> Chain {
   var chain = Chain { hub: @zz }
   for k in 0..lanes {
     turn = Rotation(@xx[k], @yy[k], @xy[k] * @xy[k])
@@ -166,14 +177,14 @@ inline fn Chain.settle(edit self) -> Bool {
 // between its two diagonal entries.
 inline fn matters(square: F64, gap: F64) -> Bool { square > rounding * (gap.abs() + rounding) }
 
-// Undoes the division by the trace. A variance can't be negative, but rounding can leave one that
+// Undoes the scaling. A variance can't be negative, but rounding can leave one that
 // should be zero just below it.
-inline fn variances(diagonal: Row, trace: Row) -> Row {
+inline fn variances(diagonal: Row, units: Row) -> Row {
   claim every k in 0..lanes { result[k] >= 0.0 }
 
   var row = zeros
   for k in 0..lanes {
-    variance = diagonal[k] * trace[k]
+    variance = diagonal[k] * units[k]
     row[k] = if variance > 0.0 { variance } else { 0.0 }
   }
 

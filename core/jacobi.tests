@@ -1,14 +1,14 @@
 import random
 import /tests/plain
 
-fn matrix_of(a: plain.Square) -> Matrix {
-  Matrix { xx: a[0][0], yy: a[1][1], zz: a[2][2], xy: a[0][1], xz: a[0][2], yz: a[1][2] }
-}
-
 // Returns each matrix's eigenvalues, from largest to smallest.
 fn solve(squares: [plain.Square], rotations: Int = max_rotations) -> List<[F64; 3]> {
-  var batch = Batch.new()
-  for lane, square in squares { batch.set(lane, matrix_of(square)) }
+  var batch = Matrices {}
+  for lane, a in squares {
+    (batch.xx[lane], batch.yy[lane], batch.zz[lane]) = (a[0][0], a[1][1], a[2][2])
+    (batch.xy[lane], batch.xz[lane], batch.yz[lane]) = (a[0][1], a[0][2], a[1][2])
+  }
+
   rows = batch.eigenvalues(rotations)
   List.filled_by(squares.size, lane => {
     var values = [rows[0][lane], rows[1][lane], rows[2][lane]]

@@ -45,6 +45,8 @@ pub data Survey { points: List<Point> = [], sizes: List<Size> = [], shapes: List
 
 // Returns a survey whose patches have `fewest` to `most` points each.
 pub fn survey(patch_count: Size, seed: u64, fewest: Size = 24, most: Size = 48) -> Survey {
+  require fewest <= most
+
   var rng = random.new(seed), made = Survey {}
   for _ in 0..patch_count {
     shape = Shape.all[rng.below(Shape.all.size)]
@@ -91,5 +93,7 @@ fn Survey.add_patch(edit self, shape: Shape, size: Size, edit rng: Rng) {
 
 // Takes away a patch's spread, or one of its coordinates.
 fn spoil(edit patch: [Point], edit rng: Rng) {
+  require patch.size > 0
+
   if rng.below(2) == 0 { patch.fill(patch[0]) } else { patch[rng.below(patch.size)].y = F64.nan() }
 }
