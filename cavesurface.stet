@@ -7,7 +7,7 @@ must not panic
 import parallel
 import ./core/plan
 import ./core/covariance { Patches, covariances }
-import ./core/jacobi { lanes }
+import ./core/jacobi { Solver, lanes }
 import ./core/labels { label_fits }
 
 pub type SizeMismatch = plan.SizeMismatch
@@ -53,26 +53,36 @@ export fn label_patches(points: [Point], sizes: [Size]) -> List<Surface> fails S
 simd fn label_job(points: [Point], start: Size, sizes: [Size], edit surfaces: [Surface]) {
   require sizes.size == surfaces.size
 
-  var at = start
-  for first in 0..sizes.size by lanes {
-    count = min(lanes, sizes.size - first)
-    var patches = Patches { count }
-    for lane in 0..count {
-      patches.starts[lane] = at
-      at += sizes[first + lane]
-      patches.ends[lane] = at
-    }
+  var patches = Patches.of(start, sizes.first_items(lanes))
+  var solver = Solver(covariances(points, patches, _ => {})), done: Size = 0
+  while done + lanes < sizes.size {
+    // One batch is rotated while the next is added up, so that memory is being read all the time.
+    next = Patches.of(patches.ends[lanes - 1], sizes[done + lanes..].first_items(lanes))
+    matrices = covariances(points, next, lane => {
+      if lane % 2 == 0 { solver.advance() }
+    })
 
-    matrices = covariances(points, patches)
-    values = matrices.eigenvalues()
-    for lane in 0..count {
-      surfaces[first + lane] = if sizes[first + lane] < min_points {
-        Surface.undecidable(:too_few_points)
-      } else if not matrices.is_in_range(lane) {
-        Surface.undecidable(diagnose(points[patches.starts[lane]..patches.ends[lane]]))
-      } else {
-        Surface.of(values[0][lane], values[1][lane], values[2][lane])
-      }
+    answer(points, patches, solver, edit surfaces[done..])
+    (patches, solver) = (next, Solver(matrices))
+    done += lanes
+  }
+
+  answer(points, patches, solver, edit surfaces[done..])
+}
+
+// Writes a batch's answers at the start of `surfaces`.
+inline fn answer(points: [Point], patches: Patches, solver: Solver, edit surfaces: [Surface]) {
+  require patches.count <= surfaces.size
+
+  values = solver.eigenvalues()
+  for lane in 0..patches.count {
+    (start, end) = (patches.starts[lane], patches.ends[lane])
+    surfaces[lane] = if end - start < min_points {
+      Surface.undecidable(:too_few_points)
+    } else if not solver.is_in_range(lane) {
+      Surface.undecidable(diagnose(points[start..end]))
+    } else {
+      Surface.of(values[0][lane], values[1][lane], values[2][lane])
     }
   }
 }

@@ -14,14 +14,28 @@ pub data Patches {
   ends: [Size; lanes] = [0; lanes],
 }
 
+// Returns patches that follow one another, from the point `start` on.
+pub inline fn Patches.of(start: Size, sizes: [Size]) -> Patches {
+  require sizes.size <= lanes
+
+  var patches = Patches { count: sizes.size }, at = start
+  for lane, size in sizes {
+    patches.starts[lane] = at
+    at += size
+    patches.ends[lane] = at
+  }
+
+  patches
+}
+
 pub spec fn Patches.are_within(self, point_count: Int) -> Bool {
   every lane in 0..@count { @starts[lane] <= @ends[lane] <= point_count }
 }
 
 // Returns the mean product of each pair of coordinates, as measured from the patch's center. It's
 // exactly zero if all the points are the same, and has a NaN on its diagonal if one isn't finite,
-// or if there are none.
-pub inline fn covariances(points: [Point], patches: Patches) -> Matrices {
+// or if there are none. `after_patch` is called with each lane in turn, to fit in other work.
+pub inline fn covariances(points: [Point], patches: Patches, after_patch: fn(Int)) -> Matrices {
   proved require patches.are_within(points.size)
 
   // Survey coordinates can be millions of times a patch's size, and their squares would drown its
@@ -32,6 +46,8 @@ pub inline fn covariances(points: [Point], patches: Patches) -> Matrices {
     if start < end {
       totals.set(lane, sums_around(points, start, end, points[start]))
     }
+
+    after_patch(lane)
   }
 
   spread = totals.spread(patches)

@@ -7,7 +7,7 @@ data Matrix { xx: F64, yy: F64, zz: F64, xy: F64, xz: F64, yz: F64 }
 fn covariance_in(lane: Int, points: [Point], start: Size, end: Size) -> Matrix {
   var patches = Patches { count: lane + 1 }
   (patches.starts[lane], patches.ends[lane]) = (start, end)
-  all = covariances(points, patches)
+  all = covariances(points, patches, _ => {})
   Matrix {
     xx: all.xx[lane],
     yy: all.yy[lane],

@@ -1,5 +1,7 @@
 // Diagonalizes covariance matrices with Jacobi rotations, one matrix in each vector lane.
 
+import masks
+
 // How many matrices are worked on side by side. That's several vectors' worth, so that the
 // processor has other work while it waits for a square root.
 pub const lanes = 16
@@ -27,7 +29,7 @@ pub inline fn Matrices.trace(self, lane: Int) -> F64 {
 
 // Whether this lane's eigenvalues can be found. The range is an F64's, less the room that's needed
 // to keep every digit and to add up a patch's squares. It's false for a NaN on the diagonal.
-pub inline fn Matrices.is_in_range(self, lane: Int) -> Bool {
+inline fn Matrices.is_in_range(self, lane: Int) -> Bool {
   require 0 <= lane < lanes
 
   (1e-290 <= @trace(lane)) & (@trace(lane) <= 1e290)
@@ -60,22 +62,52 @@ const usual_rotations = 9
 // matrix needs.
 const max_rotations = 36
 
+// Matrices that are on their way to being diagonal. A rotation mostly waits for its square root and
+// its division, so a caller can save time by making each one in the middle of other work.
+pub type Solver {
+  chain: Chain,
+  // What each lane's matrix was divided by.
+  units: Row,
+  // A bit for each lane that's in range.
+  in_range: u16,
+  rotations: Int where 1 <= it <= usual_rotations,
+}
+
+pub inline fn Solver.new(matrices: Matrices) -> Solver {
+  (scaled, units) = matrices.scaled()
+  in_range = masks.bitmask_x16(lane => matrices.is_in_range(lane))
+  Solver { chain: scaled.rotated(), units, in_range, rotations: 1 }
+}
+
+pub inline fn Solver.is_in_range(self, lane: Int) -> Bool {
+  require 0 <= lane < lanes
+
+  ((@in_range >> lane) & 1) == 1
+}
+
+// Makes one of the rotations that `eigenvalues` would. That doesn't change what it returns.
+pub inline fn Solver.advance(edit self) {
+  if @rotations < usual_rotations {
+    @chain.rotate()
+    @rotations += 1
+  }
+}
+
 // Returns the three eigenvalues of each lane's matrix, in no particular order. They mean nothing
 // for a lane that isn't in range.
-pub inline fn Matrices.eigenvalues(self, rotations: Int = max_rotations) -> [Row; 3] {
+pub inline fn Solver.eigenvalues(self, rotations: Int = max_rotations) -> [Row; 3] {
   tested claim every k in 0..lanes {
     result[0][k] >= 0.0 and result[1][k] >= 0.0 and result[2][k] >= 0.0
   }
 
-  (scaled, units) = @scaled()
-  var chain = scaled.rotated()
-  for _ in 1..usual_rotations { chain.rotate() }
+  var chain = @chain
+  for _ in @rotations..usual_rotations { chain.rotate() }
   for _ in usual_rotations..rotations {
     if chain.settle() { break }
     chain.rotate()
   }
 
-  [variances(chain.hub, units), variances(chain.near, units), variances(chain.far, units)]
+  [variances(chain.hub, @units), variances(chain.near, @units), variances(chain.far, @units)]
 }
 
 // The bits of an F64 that hold its exponent.

@@ -2,14 +2,20 @@ import random
 import /tests/plain
 
 // Returns each matrix's eigenvalues, from largest to smallest.
-fn solve(squares: [plain.Square], rotations: Int = max_rotations) -> List<[F64; 3]> {
+fn solve(
+  squares: [plain.Square],
+  rotations: Int = max_rotations,
+  early: Int = 0,
+) -> List<[F64; 3]> {
   var batch = Matrices {}
   for lane, a in squares {
     (batch.xx[lane], batch.yy[lane], batch.zz[lane]) = (a[0][0], a[1][1], a[2][2])
     (batch.xy[lane], batch.xz[lane], batch.yz[lane]) = (a[0][1], a[0][2], a[1][2])
   }
 
-  rows = batch.eigenvalues(rotations)
+  var solver = Solver(batch)
+  for _ in 0..early { solver.advance() }
+  rows = solver.eigenvalues(rotations)
   List.filled_by(squares.size, lane => {
     var values = [rows[0][lane], rows[1][lane], rows[2][lane]]
     values.sort_by(value => -value)
@@ -74,4 +80,9 @@ test "a lane's answer is the same to the last bit with or without the others" (s
 test "half of the rotations that are allowed are enough" (seed: u64) {
   squares = awkward_matrices(seed)
   expect solve(squares, rotations: max_rotations / 2) == solve(squares, rotations: 300)
+}
+
+test "making rotations early doesn't change one bit of an answer" (early: u8, seed: u64) {
+  squares = awkward_matrices(seed)
+  expect solve(squares, early: early % 16) == solve(squares)
 }
