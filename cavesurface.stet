@@ -5,7 +5,7 @@ pub module
 must not panic
 
 import parallel
-import ./core/plan
+import ./core/plan { Plan, RunSize }
 import ./core/covariance { Patches, covariances }
 import ./core/jacobi { Solver, lanes }
 import ./core/labels { label_fits }
@@ -39,48 +39,74 @@ export fn label_patches(points: [Point], sizes: [Size]) -> List<Surface> fails S
 
   claim terminates
 
-  jobs = plan.jobs(sizes, points.size, plan.job_points(points.size))
+  work = Plan(sizes, points.size)
   var surfaces = List.filled(sizes.size, blank)
-  parallel.parts(edit surfaces, jobs.first_patches, (job, edit part) => {
-    first = jobs.first_patches[job]
-    label_job(points, jobs.first_points[job], sizes[first..first + part.size], edit part)
+  parallel.parts(edit surfaces, work.job_starts, (number, edit part) => {
+    first = work.job_starts[number]
+    job = Job {
+      points,
+      sizes: sizes[first..first + part.size],
+      run_size: work.run_size,
+      run_starts: work.run_starts[first / work.run_size..],
+    }
+
+    job.label(edit part)
   })
 
   surfaces
 }
 
-// Labels patches that follow one another, the first of which begins at the point `start`.
-simd fn label_job(points: [Point], start: Size, sizes: [Size], edit surfaces: [Surface]) {
-  require sizes.size == surfaces.size
+// The patches that one core labels at a time. Each lane has a run of them, and each step takes the
+// next patch from every run.
+type Job { points: [Point], sizes: [Size], run_size: RunSize, run_starts: [Size] }
 
-  var patches = Patches.of(start, sizes.first_items(lanes))
-  var solver = Solver(covariances(points, patches, _ => {})), done: Size = 0
-  while done + lanes < sizes.size {
+simd fn Job.label(self, edit surfaces: [Surface]) {
+  require @sizes.size == surfaces.size
+
+  var patches = @first_patches()
+  var solver = Solver(covariances(@points, patches, _ => {}))
+  steps = min(@run_size, @sizes.size)
+  for step in 1..steps {
     // One batch is rotated while the next is added up, so that memory is being read all the time.
-    next = Patches.of(patches.ends[lanes - 1], sizes[done + lanes..].first_items(lanes))
-    matrices = covariances(points, next, lane => {
+    next = @patches_after(patches, step)
+    matrices = covariances(@points, next, lane => {
       if lane % 2 == 0 { solver.advance() }
     })
 
-    answer(points, patches, solver, edit surfaces[done..])
+    @answer(step - 1, patches, solver, edit surfaces)
     (patches, solver) = (next, Solver(matrices))
-    done += lanes
   }
 
-  answer(points, patches, solver, edit surfaces[done..])
+  @answer(steps - 1, patches, solver, edit surfaces)
 }
 
-// Writes a batch's answers at the start of `surfaces`.
-inline fn answer(points: [Point], patches: Patches, solver: Solver, edit surfaces: [Surface]) {
-  require patches.count <= surfaces.size
+inline fn Job.first_patches(self) -> Patches {
+  var patches = Patches { count: @sizes.size.ceil_div(@run_size) }
+  for lane in 0..patches.count {
+    patches.starts[lane] = @run_starts[lane]
+    patches.ends[lane] = @run_starts[lane] + @sizes[lane * @run_size]
+  }
 
+  patches
+}
+
+inline fn Job.patches_after(self, before: Patches, step: Int) -> Patches {
+  var patches = Patches { count: (@sizes.size - step).ceil_div(@run_size), starts: before.ends }
+  for lane in 0..patches.count {
+    patches.ends[lane] = before.ends[lane] + @sizes[lane * @run_size + step]
+  }
+
+  patches
+}
+
+inline fn Job.answer(self, step: Int, patches: Patches, solver: Solver, edit surfaces: [Surface]) {
   values = solver.eigenvalues()
   for lane in 0..patches.count {
     (start, end) = (patches.starts[lane], patches.ends[lane])
-    surfaces[lane] = if end - start < min_points {
+    surfaces[lane * @run_size + step] = if end - start < min_points {
       Surface.undecidable(:too_few_points)
     } else if not solver.is_in_range(lane) {
-      Surface.undecidable(diagnose(points[start..end]))
+      Surface.undecidable(diagnose(@points[start..end]))
     } else {
       Surface.of(values[0][lane], values[1][lane], values[2][lane])
     }

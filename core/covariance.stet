@@ -14,20 +14,6 @@ pub data Patches {
   ends: [Size; lanes] = [0; lanes],
 }
 
-// Returns patches that follow one another, from the point `start` on.
-pub inline fn Patches.of(start: Size, sizes: [Size]) -> Patches {
-  require sizes.size <= lanes
-
-  var patches = Patches { count: sizes.size }, at = start
-  for lane, size in sizes {
-    patches.starts[lane] = at
-    at += size
-    patches.ends[lane] = at
-  }
-
-  patches
-}
-
 pub spec fn Patches.are_within(self, point_count: Int) -> Bool {
   every lane in 0..@count { @starts[lane] <= @ends[lane] <= point_count }
 }
@@ -86,7 +72,7 @@ type Vector = [F64; width]
 const nothing: Vector = [0.0; width]
 
 // How far ahead of the points in hand others are fetched from memory.
-const points_ahead = 200
+const points_ahead = 100
 
 inline fn sums_around(points: [Point], start: Size, end: Size, origin: Point) -> Sums {
   require start < end <= points.size

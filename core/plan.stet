@@ -1,4 +1,6 @@
-// Checks a survey's patch sizes, and divides its patches into batches, and those into jobs.
+// Checks a survey's patch sizes, and divides the work. A run is a stretch of patches that one lane
+// goes through in order, and a job is the runs that one core has side by side. A core reads memory
+// about a third faster from many places at once than from one.
 
 import parallel
 import ./jacobi { lanes }
@@ -15,33 +17,62 @@ pub SizeMismatch is Shown {
   }
 }
 
-// A job is a run of patches that one core labels. Each list ends with where the last job does.
-pub data Jobs { first_patches: List<Int> = [0], first_points: List<Size> = [0] }
+// How many patches a run has, though the last may have fewer. The limit keeps a run's total within
+// an Int, and longer runs were no faster.
+pub type RunSize = Int where 1 <= it <= max_run_size
 
-// Returns how many points make a job. A long job reads memory faster, but there have to be enough
-// jobs to keep every core busy to the end.
-pub fn job_points(point_count: Size) -> Size { (point_count / 256).clamp(1 << 10, 1 << 16) }
+const max_run_size = 127
 
-// Returns jobs of whole batches. Each but the last has at least `enough` points.
-pub fn jobs(sizes: [Size], point_count: Size, enough: Size) -> Jobs fails SizeMismatch {
-  // Any size that's more than all the points is as wrong as any other, and these can't overflow.
-  totals = parallel.filled_by(sizes.size.ceil_div(lanes), batch => {
+pub data Plan {
+  run_size: RunSize,
+  // Each run's first point, and then the number of points.
+  run_starts: List<Size>,
+  // Each job's first patch, and then the number of patches.
+  job_starts: List<Int>,
+}
+
+pub fn Plan.new(sizes: [Size], point_count: Size) -> Plan fails SizeMismatch {
+  // There have to be enough jobs to keep every core busy to the end, unless there's little to do.
+  job_points = max(point_count / 64, 1 << 12)
+  job_count = (point_count + 8 * sizes.size) / job_points + 1
+
+  // An odd size keeps the lanes' answers from competing for the same sets of the cache.
+  run_size = min(sizes.size.ceil_div(job_count * lanes) | 1, max_run_size)
+  starts = run_starts(sizes, point_count, run_size)
+  jobs = job_starts(starts, sizes.size, run_size, 2 * job_points)
+  Plan { run_size, run_starts: starts, job_starts: jobs }
+}
+
+fn run_starts(sizes: [Size], point_count: Size, run_size: RunSize) -> List<Size>
+    fails SizeMismatch {
+  totals = parallel.filled_by(sizes.size.ceil_div(run_size), run => {
     var total = 0
-    for size in sizes.chunk_up_to(batch, lanes) { total += min(size, point_count + 1) }
+    for size in sizes.chunk_up_to(run, run_size) { total += size }
     total
   })
 
-  var plan = Jobs {}, start: Size = 0, end: Size = 0
-  for batch, total in totals {
+  var starts = List<Size>.filled(totals.size + 1, 0), end: Size = 0
+  for run, total in totals {
     if total > point_count - end { fail :points_missing }
     end += total
-    if end - start >= enough or batch + 1 == totals.size {
-      plan.first_patches.push(min((batch + 1) * lanes, sizes.size))
-      plan.first_points.push(end)
-      start = end
-    }
+    starts[run + 1] = end
   }
 
   if end < point_count { fail :points_left_over }
-  plan
+  starts
+}
+
+// A job has a run for each lane, unless fewer runs already have `enough` points. That spreads a
+// cluster of huge patches over the cores.
+fn job_starts(runs: [Size], patch_count: Size, run_size: RunSize, enough: Size) -> List<Int> {
+  var starts: List<Int> = [0], first = 0
+  for run in 1..runs.size - 1 {
+    if run - first == lanes or runs[run] - runs[first] >= enough {
+      starts.push(run * run_size)
+      first = run
+    }
+  }
+
+  if patch_count > 0 { starts.push(patch_count) }
+  starts
 }

@@ -113,3 +113,13 @@ test "whatever the coordinates, an answer is finite and is the patch's own" (
     expect found == label_all([patches[i]])[0]
   }
 }
+
+test "a patch's answer is its own, however the survey is divided into runs and jobs" {
+  survey = made_up.whole_survey(each(1, 15, 16, 17, 33, 47, 48, 49, 150, 700), 3)
+  found = label_patches(survey.points, survey.sizes)
+  var start = 0
+  for i, size in survey.sizes {
+    expect found[i] == label_patches(survey.points[start..start + size], [size])[0]
+    start += size
+  }
+}
