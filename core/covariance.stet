@@ -72,7 +72,7 @@ type Vector = [F64; width]
 const nothing: Vector = [0.0; width]
 
 // How far ahead of the points in hand others are fetched from memory.
-const points_ahead = 100
+const points_ahead = 64
 
 inline fn sums_around(points: [Point], start: Size, end: Size, origin: Point) -> Sums {
   require start < end <= points.size
@@ -248,34 +248,36 @@ inline fn eight_of(all: [Vector; lanes], first: Int) -> [Vector; width] {
 
 // Returns the sum of each vector's items.
 inline fn total_each(v: [Vector; width]) -> Vector {
-  low = pair_sums(pair_sums(v[0], v[1]), pair_sums(v[2], v[3]))
-  high = pair_sums(pair_sums(v[4], v[5]), pair_sums(v[6], v[7]))
-  pair_sums(low, high)
+  even = folded(folded(v[0], v[4], 4), folded(v[2], v[6], 4), 2)
+  odd = folded(folded(v[1], v[5], 4), folded(v[3], v[7], 4), 2)
+  folded(even, odd, 1)
 }
 
-inline fn pair_sums(a: Vector, b: Vector) -> Vector {
-  (even, odd) = unzipped(a, b)
+// Adds up items that are `gap` apart. The sums from `a` and from `b` take turns, `gap` at a time.
+inline fn folded(a: Vector, b: Vector, gap: Gap) -> Vector {
+  (low, high) = exchanged(a, b, gap)
   var sums = nothing
-  for k in 0..width { sums[k] = even[k] + odd[k] }
+  for k in 0..width { sums[k] = low[k] + high[k] }
   sums
 }
 
-inline fn transposed(v: [Vector; width]) -> [Vector; width] { dealt(dealt(dealt(v))) }
-
-// Deals the 64 items into two piles, and puts one after the other.
-inline fn dealt(v: [Vector; width]) -> [Vector; width] {
-  (a, b, c, d) =
-    (unzipped(v[0], v[1]), unzipped(v[2], v[3]), unzipped(v[4], v[5]), unzipped(v[6], v[7]))
-  [a.0, b.0, c.0, d.0, a.1, b.1, c.1, d.1]
+inline fn transposed(v: [Vector; width]) -> [Vector; width] {
+  var t = v
+  for i in [0, 1, 2, 3] { (t[i], t[i + 4]) = exchanged(t[i], t[i + 4], 4) }
+  for i in [0, 1, 4, 5] { (t[i], t[i + 2]) = exchanged(t[i], t[i + 2], 2) }
+  for i in [0, 2, 4, 6] { (t[i], t[i + 1]) = exchanged(t[i], t[i + 1], 1) }
+  t
 }
 
-// Returns the items of `a` and then `b` that are at even places, and those that are at odd ones.
-inline fn unzipped(a: Vector, b: Vector) -> (Vector, Vector) {
-  var even = nothing, odd = nothing
+type Gap = Int where it == 1 or it == 2 or it == 4
+
+// Swaps every second group of `gap` items in `a` with the group before it in `b`.
+inline fn exchanged(a: Vector, b: Vector, gap: Gap) -> (Vector, Vector) {
+  var low = nothing, high = nothing
   for k in 0..width {
-    even[k] = if 2 * k < width { a[2 * k] } else { b[2 * k - width] }
-    odd[k] = if 2 * k < width { a[2 * k + 1] } else { b[2 * k + 1 - width] }
+    low[k] = if (k & gap) == 0 { a[k] } else { b[k ^ gap] }
+    high[k] = if (k & gap) == 0 { a[k ^ gap] } else { b[k] }
   }
 
-  (even, odd)
+  (low, high)
 }
