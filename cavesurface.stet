@@ -5,10 +5,10 @@ pub module
 must not panic
 
 import parallel
-import ./core/plan { Plan, RunSize }
-import ./core/covariance { Patches, covariances }
+import ./core/covariance { Patches, Totals, covariances }
 import ./core/jacobi { Solver, lanes }
 import ./core/labels { label_fits }
+import ./core/plan { Plan, RunSize }
 
 pub type SizeMismatch = plan.SizeMismatch
 pub type Point = covariance.Point
@@ -63,13 +63,13 @@ type Job { points: [Point], sizes: [Size], run_size: RunSize, run_starts: [Size]
 simd fn Job.label(self, edit surfaces: [Surface]) {
   require @sizes.size == surfaces.size
 
-  var patches = @first_patches()
-  var solver = Solver(covariances(@points, patches, _ => {}))
+  var patches = @first_patches(), totals = Totals()
+  var solver = Solver(covariances(@points, patches, edit totals, _ => {}))
   steps = min(@run_size, @sizes.size)
   for step in 1..steps {
     // One batch is rotated while the next is added up, so that memory is being read all the time.
     next = @patches_after(patches, step)
-    matrices = covariances(@points, next, lane => {
+    matrices = covariances(@points, next, edit totals, lane => {
       if lane % 2 == 0 { solver.advance() }
     })
 
@@ -91,19 +91,25 @@ inline fn Job.first_patches(self) -> Patches {
 }
 
 inline fn Job.patches_after(self, before: Patches, step: Int) -> Patches {
-  var patches = Patches { count: (@sizes.size - step).ceil_div(@run_size), starts: before.ends }
-  for lane in 0..patches.count {
-    patches.ends[lane] = before.ends[lane] + @sizes[lane * @run_size + step]
+  count = (@sizes.size - step).ceil_div(@run_size)
+  var patches = Patches { count, starts: before.ends, ends: before.ends }
+  for lane in 0..count {
+    patch = lane * @run_size + step
+    @sizes.prefetch(patch + 8)  // That's the next cache line.
+    patches.ends[lane] += @sizes[patch]
   }
 
   patches
 }
 
+// Finishes the rotations for one step's patches, and writes their answers.
 inline fn Job.answer(self, step: Int, patches: Patches, solver: Solver, edit surfaces: [Surface]) {
   values = solver.eigenvalues()
   for lane in 0..patches.count {
+    patch = lane * @run_size + step
+    surfaces.prefetch(patch + 4)
     (start, end) = (patches.starts[lane], patches.ends[lane])
-    surfaces[lane * @run_size + step] = if end - start < min_points {
+    surfaces[patch] = if end - start < min_points {
       Surface.undecidable(:too_few_points)
     } else if not solver.is_in_range(lane) {
       Surface.undecidable(diagnose(@points[start..end]))

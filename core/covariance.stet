@@ -21,12 +21,17 @@ pub spec fn Patches.are_within(self, point_count: Int) -> Bool {
 // Returns the mean product of each pair of coordinates, as measured from the patch's center. It's
 // exactly zero if all the points are the same, and has a NaN on its diagonal if one isn't finite,
 // or if there are none. `after_patch` is called with each lane in turn, to fit in other work.
-pub inline fn covariances(points: [Point], patches: Patches, after_patch: fn(Int)) -> Matrices {
+// `totals` is only scratch space, which a caller keeps so that it needn't be cleared each time.
+pub inline fn covariances(
+  points: [Point],
+  patches: Patches,
+  edit totals: Totals,
+  after_patch: fn(Int),
+) -> Matrices {
   proved require patches.are_within(points.size)
 
   // Survey coordinates can be millions of times a patch's size, and their squares would drown its
   // spread. Measuring from one of its own points avoids that, and needs only one pass.
-  var totals = Totals {}
   for lane in 0..patches.count {
     (start, end) = (patches.starts[lane], patches.ends[lane])
     if start < end {
@@ -72,7 +77,7 @@ type Vector = [F64; width]
 const nothing: Vector = [0.0; width]
 
 // How far ahead of the points in hand others are fetched from memory.
-const points_ahead = 64
+const points_ahead = 80
 
 inline fn sums_around(points: [Point], start: Size, end: Size, origin: Point) -> Sums {
   require start < end <= points.size
@@ -183,10 +188,12 @@ inline fn Sums.add(edit self, more: Offsets) {
 
 // The sums of each lane's patch. Eight of the nine are added up into one vector, in the order that
 // Sums has them. The ninth is left in parts, to be added up along with those of other lanes.
-type Totals {
+pub type Totals {
   first_eight: [Vector; lanes] = [nothing; lanes],
   yz: [Vector; lanes] = [nothing; lanes],
 }
+
+pub inline fn Totals.new() -> Totals { Totals {} }
 
 inline fn Totals.set(edit self, lane: Int, sums: Sums) {
   require 0 <= lane < lanes

@@ -5,9 +5,9 @@ data Matrix { xx: F64, yy: F64, zz: F64, xy: F64, xz: F64, yz: F64 }
 
 // Returns the matrix of the points from `start` up to `end`, as it's found in this lane.
 fn covariance_in(lane: Int, points: [Point], start: Size, end: Size) -> Matrix {
-  var patches = Patches { count: lane + 1 }
+  var patches = Patches { count: lane + 1 }, totals = Totals()
   (patches.starts[lane], patches.ends[lane]) = (start, end)
-  all = covariances(points, patches, _ => {})
+  all = covariances(points, patches, edit totals, _ => {})
   Matrix {
     xx: all.xx[lane],
     yy: all.yy[lane],

@@ -18,10 +18,10 @@ pub SizeMismatch is Shown {
 }
 
 // How many patches a run has, though the last may have fewer. The limit keeps a run's total within
-// an Int, and longer runs were no faster.
+// a u64, and longer runs were no faster.
 pub type RunSize = Int where 1 <= it <= max_run_size
 
-const max_run_size = 127
+const max_run_size = 255
 
 pub data Plan {
   run_size: RunSize,
@@ -33,7 +33,7 @@ pub data Plan {
 
 pub fn Plan.new(sizes: [Size], point_count: Size) -> Plan fails SizeMismatch {
   // There have to be enough jobs to keep every core busy to the end, unless there's little to do.
-  job_points = max(point_count / 64, 1 << 12)
+  job_points = max(point_count / 64, 1 << 13)
   job_count = (point_count + 8 * sizes.size) / job_points + 1
 
   // An odd size keeps the lanes' answers from competing for the same sets of the cache.
@@ -46,15 +46,15 @@ pub fn Plan.new(sizes: [Size], point_count: Size) -> Plan fails SizeMismatch {
 fn run_starts(sizes: [Size], point_count: Size, run_size: RunSize) -> List<Size>
     fails SizeMismatch {
   totals = parallel.filled_by(sizes.size.ceil_div(run_size), run => {
-    var total = 0
-    for size in sizes.chunk_up_to(run, run_size) { total += size }
+    var total: u64 = 0
+    for size in sizes.chunk_up_to(run, run_size) { total += u64(size) }
     total
   })
 
   var starts = List<Size>.filled(totals.size + 1, 0), end: Size = 0
   for run, total in totals {
-    if total > point_count - end { fail :points_missing }
-    end += total
+    if total > u64(point_count - end) { fail :points_missing }
+    end += Int(total)
     starts[run + 1] = end
   }
 
