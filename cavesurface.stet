@@ -31,9 +31,9 @@ const blank = Surface {
 // after another, and `sizes` says how many points each of them has.
 export fn label_patches(points: [Point], sizes: [Size]) -> List<Surface> fails SizeMismatch {
   // Only sizes that don't add up are refused, and otherwise each patch gets one answer.
-  tested claim fails == (sizes.sum() != points.size)
-  tested claim if succeeds { result.size == sizes.size }
-  tested claim if succeeds {
+  claim fails == (sizes.sum() != points.size)
+  claim if succeeds { result.size == sizes.size }
+  claim if succeeds {
     every i in 0..sizes.size { answer_fits(result[i], sizes[i]) }
   }
 
@@ -62,11 +62,16 @@ type Job { points: [Point], sizes: [Size], run_size: RunSize, run_starts: [Size]
 
 simd fn Job.label(self, edit surfaces: [Surface]) {
   require @sizes.size == surfaces.size
+  proved require @is_valid()
+
+  claim every i in 0..surfaces.size { answer_fits(surfaces[i], @sizes[i]) }
 
   var patches = @first_patches(), totals = Totals()
   var solver = Solver(covariances(@points, patches, edit totals, _ => {}))
   steps = min(@run_size, @sizes.size)
   for step in 1..steps {
+    invariant @has_at(step - 1, patches) and @has_answered(step - 1, surfaces)
+
     // One batch is rotated while the next is added up, so that memory is being read all the time.
     next = @patches_after(patches, step)
     matrices = covariances(@points, next, edit totals, lane => {
@@ -81,8 +86,18 @@ simd fn Job.label(self, edit surfaces: [Surface]) {
 }
 
 inline fn Job.first_patches(self) -> Patches {
+  proved require @is_valid()
+
+  claim @has_at(0, result)
+
   var patches = Patches { count: @sizes.size.ceil_div(@run_size) }
   for lane in 0..patches.count {
+    invariant every i in 0..lane {
+      patches.starts[i] == @run_starts[i]
+        and patches.ends[i] == @run_starts[i] + @sizes[i * @run_size] <= @points.size
+    }
+
+    proof sum_so_far(@sizes, lane * @run_size)
     patches.starts[lane] = @run_starts[lane]
     patches.ends[lane] = @run_starts[lane] + @sizes[lane * @run_size]
   }
@@ -90,11 +105,23 @@ inline fn Job.first_patches(self) -> Patches {
   patches
 }
 
-inline fn Job.patches_after(self, before: Patches, step: Int) -> Patches {
+inline fn Job.patches_after(self, before: Patches, step: Size) -> Patches {
+  proved require @is_valid(), 0 < step < min(@run_size, @sizes.size), @has_at(step - 1, before)
+
+  claim @has_at(step, result)
+
   count = (@sizes.size - step).ceil_div(@run_size)
   var patches = Patches { count, starts: before.ends, ends: before.ends }
   for lane in 0..count {
+    invariant every i in lane..lanes { patches.ends[i] == before.ends[i] }
+    invariant every i in 0..lane {
+      before.ends[i] == @start_of(i * @run_size + step)
+        and patches.ends[i] == before.ends[i] + @sizes[i * @run_size + step] <= @points.size
+    }
+
     patch = lane * @run_size + step
+    proof sum_so_far(@sizes, patch - 1)
+    proof sum_so_far(@sizes, patch)
     @sizes.prefetch(patch + 8)  // That's the next cache line.
     patches.ends[lane] += @sizes[patch]
   }
@@ -103,9 +130,18 @@ inline fn Job.patches_after(self, before: Patches, step: Int) -> Patches {
 }
 
 // Finishes the rotations for one step's patches, and writes their answers.
-inline fn Job.answer(self, step: Int, patches: Patches, solver: Solver, edit surfaces: [Surface]) {
+inline fn Job.answer(self, step: Size, patches: Patches, solver: Solver, edit surfaces: [Surface]) {
+  proved require step < @run_size, @has_at(step, patches), @has_answered(step, surfaces)
+
+  claim @has_answered(step + 1, surfaces)
+
   values = solver.eigenvalues()
   for lane in 0..patches.count {
+    invariant @has_answered(step, surfaces)
+    invariant every i in 0..surfaces.size {
+      if i % @run_size == step and i / @run_size < lane { answer_fits(surfaces[i], @sizes[i]) }
+    }
+
     patch = lane * @run_size + step
     surfaces.prefetch(patch + 4)
     (start, end) = (patches.starts[lane], patches.ends[lane])
@@ -145,4 +181,49 @@ spec fn answer_fits(surface: Surface, size: Int) -> Bool {
     } else {
       label_fits(surface) and values.largest >= values.middle >= values.smallest >= 0.0
     }
+}
+
+// Where a patch's points begin.
+spec fn Job.start_of(self, patch: Int) -> Int {
+  require 0 <= patch <= @sizes.size, @run_starts.size > 0
+
+  @run_starts[0] + @sizes[..patch].sum()
+}
+
+// The job has no more runs than lanes, its points are all there, and each run starts where it
+// should.
+spec fn Job.is_valid(self) -> Bool {
+  0 < @sizes.size <= lanes * @run_size
+    and @run_starts.size > 0
+    and @start_of(@sizes.size) <= @points.size
+    and every lane in 0..lanes {
+      if lane * @run_size < @sizes.size {
+        lane < @run_starts.size and @run_starts[lane] == @start_of(lane * @run_size)
+      }
+    }
+}
+
+// Whether these are the patches that this step takes, one from each run that has any left.
+spec fn Job.has_at(self, step: Size, patches: Patches) -> Bool {
+  @run_starts.size > 0
+    and patches.are_within(@points.size)
+    and (patches.count - 1) * @run_size + step < @sizes.size <= patches.count * @run_size + step
+    and every lane in 0..patches.count {
+      lane * @run_size + step < @sizes.size
+        and patches.starts[lane] == @start_of(lane * @run_size + step)
+        and patches.ends[lane] == patches.starts[lane] + @sizes[lane * @run_size + step]
+    }
+}
+
+// Whether the first few patches of every run have their answers.
+spec fn Job.has_answered(self, steps: Int, surfaces: [Surface]) -> Bool {
+  surfaces.size == @sizes.size and every i in 0..surfaces.size {
+    if i % @run_size < steps { answer_fits(surfaces[i], @sizes[i]) }
+  }
+}
+
+proof fn sum_so_far(sizes: [Size], i: Int) {
+  require 0 <= i < sizes.size
+
+  claim sizes[..i].sum() + sizes[i] == sizes[..i + 1].sum() <= sizes.sum()
 }

@@ -96,7 +96,7 @@ pub inline fn Solver.advance(edit self) {
 // Returns the three eigenvalues of each lane's matrix, in no particular order. They mean nothing
 // for a lane that isn't in range.
 pub inline fn Solver.eigenvalues(self, rotations: Int = max_rotations) -> [Row; 3] {
-  tested claim every k in 0..lanes {
+  claim every k in 0..lanes {
     result[0][k] >= 0.0 and result[1][k] >= 0.0 and result[2][k] >= 0.0
   }
 

@@ -32,6 +32,12 @@ pub data Plan {
 }
 
 pub fn Plan.new(sizes: [Size], point_count: Size) -> Plan fails SizeMismatch {
+  claim fails == (sizes.sum() != point_count)
+  claim if succeeds {
+    are_run_starts(result.run_starts, sizes, result.run_size)
+      and are_job_starts(result.job_starts, sizes.size, result.run_size)
+  }
+
   // There have to be enough jobs to keep every core busy to the end, unless there's little to do.
   job_points = max(point_count / 64, 1 << 13)
   job_count = (point_count + 8 * sizes.size) / job_points + 1
@@ -45,14 +51,19 @@ pub fn Plan.new(sizes: [Size], point_count: Size) -> Plan fails SizeMismatch {
 
 fn run_starts(sizes: [Size], point_count: Size, run_size: RunSize) -> List<Size>
     fails SizeMismatch {
+  claim fails == (sizes.sum() != point_count)
+  claim if succeeds { are_run_starts(result, sizes, run_size) }
+
   totals = parallel.filled_by(sizes.size.ceil_div(run_size), run => {
-    var total: u64 = 0
-    for size in sizes.chunk_up_to(run, run_size) { total += u64(size) }
-    total
+    total_of(sizes[run * run_size..min((run + 1) * run_size, sizes.size)])
   })
 
   var starts = List<Size>.filled(totals.size + 1, 0), end: Size = 0
   for run, total in totals {
+    invariant end == sizes[..min(run * run_size, sizes.size)].sum() <= point_count
+    invariant every i in 0..=run { starts[i] == sizes[..min(i * run_size, sizes.size)].sum() }
+
+    proof sums_join(sizes, run * run_size, min((run + 1) * run_size, sizes.size))
     if total > u64(point_count - end) { fail :points_missing }
     end += Int(total)
     starts[run + 1] = end
@@ -62,11 +73,33 @@ fn run_starts(sizes: [Size], point_count: Size, run_size: RunSize) -> List<Size>
   starts
 }
 
+fn total_of(sizes: [Size]) -> u64 {
+  require sizes.size <= max_run_size
+
+  claim result == sizes.sum()
+
+  var total: u64 = 0
+  for i, size in sizes {
+    invariant total == sizes[..i].sum() <= i * (1 << 56)
+
+    total += u64(size)
+  }
+
+  total
+}
+
 // A job has a run for each lane, unless fewer runs already have `enough` points. That spreads a
 // cluster of huge patches over the cores.
 fn job_starts(runs: [Size], patch_count: Size, run_size: RunSize, enough: Size) -> List<Int> {
+  proved require runs.size == patch_count.ceil_div(run_size) + 1
+
+  claim are_job_starts(result, patch_count, run_size)
+
   var starts: List<Int> = [0], first = 0
   for run in 1..runs.size - 1 {
+    invariant 0 <= first < run <= first + lanes
+    invariant are_job_starts(starts, first * run_size, run_size)
+
     if run - first == lanes or runs[run] - runs[first] >= enough {
       starts.push(run * run_size)
       first = run
@@ -75,4 +108,28 @@ fn job_starts(runs: [Size], patch_count: Size, run_size: RunSize, enough: Size) 
 
   if patch_count > 0 { starts.push(patch_count) }
   starts
+}
+
+pub spec fn are_run_starts(starts: [Size], sizes: [Size], run_size: RunSize) -> Bool {
+  starts.size == sizes.size.ceil_div(run_size) + 1 and every run in 0..starts.size {
+    starts[run] == sizes[..min(run * run_size, sizes.size)].sum()
+  }
+}
+
+// The jobs cover all the patches. Each begins where a run does, and has no more runs than lanes.
+pub spec fn are_job_starts(starts: [Int], patch_count: Int, run_size: RunSize) -> Bool {
+  starts.size > 0
+    and starts[0] == 0
+    and starts[starts.size - 1] == patch_count
+    and every job in 1..starts.size {
+      0 <= starts[job - 1] < starts[job] <= patch_count
+        and starts[job - 1] % run_size == 0
+        and starts[job] - starts[job - 1] <= lanes * run_size
+    }
+}
+
+pub proof fn sums_join(sizes: [Size], middle: Int, end: Int) {
+  require 0 <= middle <= end <= sizes.size
+
+  claim sizes[..middle].sum() + sizes[middle..end].sum() == sizes[..end].sum() <= sizes.sum()
 }
