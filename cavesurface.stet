@@ -97,7 +97,6 @@ inline fn Job.first_patches(self) -> Patches {
         and patches.ends[i] == @run_starts[i] + @sizes[i * @run_size] <= @points.size
     }
 
-    proof sum_so_far(@sizes, lane * @run_size)
     patches.starts[lane] = @run_starts[lane]
     patches.ends[lane] = @run_starts[lane] + @sizes[lane * @run_size]
   }
@@ -120,8 +119,6 @@ inline fn Job.patches_after(self, before: Patches, step: Size) -> Patches {
     }
 
     patch = lane * @run_size + step
-    proof sum_so_far(@sizes, patch - 1)
-    proof sum_so_far(@sizes, patch)
     @sizes.prefetch(patch + 8)  // That's the next cache line.
     patches.ends[lane] += @sizes[patch]
   }
@@ -220,10 +217,4 @@ spec fn Job.has_answered(self, steps: Int, surfaces: [Surface]) -> Bool {
   surfaces.size == @sizes.size and every i in 0..surfaces.size {
     if i % @run_size < steps { answer_fits(surfaces[i], @sizes[i]) }
   }
-}
-
-proof fn sum_so_far(sizes: [Size], i: Int) {
-  require 0 <= i < sizes.size
-
-  claim sizes[..i].sum() + sizes[i] == sizes[..i + 1].sum() <= sizes.sum()
 }

@@ -63,7 +63,6 @@ fn run_starts(sizes: [Size], point_count: Size, run_size: RunSize) -> List<Size>
     invariant end == sizes[..min(run * run_size, sizes.size)].sum() <= point_count
     invariant every i in 0..=run { starts[i] == sizes[..min(i * run_size, sizes.size)].sum() }
 
-    proof sums_join(sizes, run * run_size, min((run + 1) * run_size, sizes.size))
     if total > u64(point_count - end) { fail :points_missing }
     end += Int(total)
     starts[run + 1] = end
@@ -79,12 +78,7 @@ fn total_of(sizes: [Size]) -> u64 {
   claim result == sizes.sum()
 
   var total: u64 = 0
-  for i, size in sizes {
-    invariant total == sizes[..i].sum() <= i * (1 << 56)
-
-    total += u64(size)
-  }
-
+  for size in sizes { total += u64(size) }
   total
 }
 
@@ -126,10 +120,4 @@ pub spec fn are_job_starts(starts: [Int], patch_count: Int, run_size: RunSize) -
         and starts[job - 1] % run_size == 0
         and starts[job] - starts[job - 1] <= lanes * run_size
     }
-}
-
-pub proof fn sums_join(sizes: [Size], middle: Int, end: Int) {
-  require 0 <= middle <= end <= sizes.size
-
-  claim sizes[..middle].sum() + sizes[middle..end].sum() == sizes[..end].sum() <= sizes.sum()
 }
