@@ -1,9 +1,9 @@
-// Labels half a million made-up patches in one call, and checks every answer. It's run by
-// test/half_million.sh.
+// Labels two surveys of half a million made-up patches, each in one call, and checks every answer.
+// It's run by test/half_million.sh.
 
-import cavesurface { Label, Point, label_patches }
+import cavesurface { Label, Point, Reason, label_patches }
 import parallel
-import /examples/made_up
+import /examples/made_up { Survey }
 import ./plain
 
 const patch_count = 500_000
@@ -18,9 +18,13 @@ WrongAnswer is Shown {
 }
 
 fn main() {
-  var survey = made_up.survey(patch_count, seed: 2), starts = List<Size>(), start: Size = 0
-  for i, size in survey.sizes {
-    if i % spoiled_step == 0 { spoil(edit survey.points[start..start + size], i) }
+  check(spoiled_survey())
+  check(made_up.whole_survey(patch_count, seed: 3))
+}
+
+fn check(survey: Survey) {
+  var starts = List<Size>(), start: Size = 0
+  for size in survey.sizes {
     starts.push(start)
     start += size
   }
@@ -33,13 +37,13 @@ fn main() {
       fail WrongAnswer { patch: i, problem: "it has another answer when it's alone" }
     }
 
-    is_spoiled = i % spoiled_step == 0
-    wanted = if is_spoiled { [0.0; 3] } else { plain.eigenvalues(plain.covariance(patch)) }
+    reason = plain_reason(patch)
+    wanted = if reason is not none { [0.0; 3] } else { plain.eigenvalues(plain.covariance(patch)) }
     if not plain.agree(plain.listed(found.eigenvalues), wanted, 1e-13) {
       fail WrongAnswer { patch: i, problem: "its eigenvalues should be {wanted}" }
     }
 
-    label = if is_spoiled { spoiled_label(i) } else { plain.label(wanted) }
+    label: Label = if reason is some(why) { :undecidable(why) } else { plain.label(wanted) }
     if found.label != label {
       fail WrongAnswer { patch: i, problem: "it should be {label}" }
     }
@@ -48,10 +52,23 @@ fn main() {
   Console.print("All {surfaces.size.with_commas()} answers are right.")
 }
 
+fn spoiled_survey() -> Survey {
+  var survey = made_up.survey(patch_count, seed: 2), start: Size = 0
+  for i, size in survey.sizes {
+    if i % spoiled_step == 0 { spoil(edit survey.points[start..start + size], i) }
+    start += size
+  }
+
+  survey
+}
+
 fn spoil(edit patch: [Point], number: Int) {
   if number % 2 == 0 { patch.fill(patch[0]) } else { patch[number % patch.size].y = F64.nan() }
 }
 
-fn spoiled_label(number: Int) -> Label {
-  :undecidable(if number % 2 == 0 { :no_spread } else { :not_finite })
+// Says why a patch is undecidable, if it is. These surveys have no infinity, and none out of range.
+fn plain_reason(patch: [Point]) -> Reason? {
+  if patch.size <= 3 { return :too_few_points }
+  if patch.any(point => (point.x + point.y + point.z).is_nan()) { return :not_finite }
+  if patch.count(point => point == patch[0]) == patch.size { :no_spread } else { none }
 }
