@@ -53,10 +53,18 @@ n - 1). One is *large* if it's at least a tenth of the largest.
 An undecidable patch gets the first reason that applies, and zeros for its eigenvalues.
 
 ## Speed
-Half a million made-up patches of 24 to 48 points take about 25 ms on four cores of a 2.1 GHz Xeon,
-and 70 ms on one. The call uses every core, unless `STET_CORES` says otherwise. To time it:
+A made-up survey of half a million patches and 17 million points takes about 9 ms on four cores of
+a 2.1 GHz Xeon with AVX-512, where only reading its points from memory takes 6 to 7 ms. It takes
+10 ms with AVX2 alone, and 32 ms on one core. A single patch takes about half a microsecond. The
+call uses every core, unless `STET_CORES` says otherwise, and needs almost no memory beyond its
+answers, which are 32 bytes each. To time it:
 
     stet build examples/benchmark.stet -o tmp/benchmark && tmp/benchmark
+
+Add `tiny`, `small`, `sparse`, `dense` or `giant` to time another kind of survey.
+
+The sums and rotations use fused multiply-adds. JavaScript, Wasm and x86 processors without AVX2
+work those out in software, so expect them to be many times slower.
 
 ## How sure it is
 **Proved,** for every input:
@@ -69,11 +77,12 @@ and 70 ms on one. The call uses every core, unless `STET_CORES` says otherwise. 
 **Only tested:**
 - That the eigenvalues are the right ones. On patches of a few dozen points they agree with a plain
   version (tests/plain.stet) to within 1e-13 of the largest. So read one that's smaller than that
-  as zero. Rounding grows with a patch's size, and was 4e-12 for one of 16 million points.
+  as zero. Rounding grows with a patch's size, and the sum of the three was off by about 1e-13 for
+  one of 16 million points.
 - That moving or turning a patch leaves its label alone, away from a boundary. Moving a patch rounds
   its coordinates, so the boundary is as wide as that rounding is beside the patch's size.
 - That the other three reasons for being undecidable are given when they apply, and only then.
 - That a patch gets the same answer, to the last bit, alone and beside any others.
 
-test/half_million.sh also checks an optimized build: each of half a million patches is compared
-with the plain version, and with its own answer when it is alone.
+test/half_million.sh also checks the optimized builds, with and without AVX-512. Each patch of two
+surveys of half a million is compared with the plain version, and with its own answer when alone.
