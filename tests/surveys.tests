@@ -2,25 +2,15 @@
 
 import cavesurface { Point, Surface, label_patches }
 import random { Rng }
-import /examples/made_up { Placement }
+import /examples/made_up
+import ./awkward { placed }
 import ./plain
 
 fn label_all(patches: [List<Point>]) -> List<Surface> {
   label_patches(patches.flatten(), patches.map(patch => patch.size))
 }
 
-// Returns a cloud with any proportions, so that some come close to the boundaries between labels.
-fn cloud(edit rng: Rng) -> List<Point> {
-  (width, depth) = (rng.float(), rng.float().powi(3))
-  List.filled_by(rng.between(4, 60), _ => {
-    Point { x: rng.normal(), y: width * rng.normal(), z: depth * rng.normal() }
-  })
-}
-
-fn placed(patch: [Point], edit rng: Rng) -> List<Point> {
-  placement = Placement.random(edit rng)
-  patch.map(point => placement.apply(point))
-}
+fn cloud(edit rng: Rng) -> List<Point> { awkward.cloud(rng.between(4, 60), edit rng) }
 
 fn undecidable_patch(edit rng: Rng) -> List<Point> {
   var patch = cloud(edit rng)
@@ -122,4 +112,25 @@ test "a patch's answer is its own, however the survey is divided into runs and j
     expect found[i] == label_patches(survey.points[start..start + size], [size])[0]
     start += size
   }
+}
+
+// A stray first point can be over four standard deviations out only if the patch has 18 points.
+test "one awkward patch, in any lane, doesn't change one bit of the others' answers" {
+  var rng = random.new(1)
+  patches = List.filled_by(16, _ => cloud(edit rng))
+  before = label_all(patches)
+  kind = each(awkward.Kind.all)
+  for lane in 0..16 {
+    var changed = copy patches
+    changed[lane] = awkward.patch(kind, 40, edit rng)
+    for i, found in label_all(changed) {
+      expect found == if i == lane { label_all([changed[i]])[0] } else { before[i] }
+    }
+  }
+}
+
+test "in any mix of awkward patches, each has the answer that it has alone" (count: u8, seed: u64) {
+  var rng = random.new(seed)
+  patches = List.filled_by(count, _ => awkward.any_patch(rng.between(4, 60), edit rng))
+  for i, found in label_all(patches) { expect found == label_all([patches[i]])[0] }
 }

@@ -1,0 +1,88 @@
+// Makes up patches that take the package's rarer paths, for the tests and for test/half_million.sh.
+
+import cavesurface { Point }
+import random { Rng }
+import /examples/made_up { Placement }
+
+pub type Kind =
+  | ordinary
+  // The first point is far from the rest, so the patch may have to be measured twice.
+  | stray_first
+  | stray_anywhere
+  // Its eigenvalues are nearly equal, so the rotations have almost no gap to go by.
+  | nearly_round
+  | too_few
+  | no_spread
+  | with_nan
+  | with_infinity
+  // All the points are the same but for one coordinate of one.
+  | least_spread
+  // It's scaled by up to 1e170 either way, and is often close to an end of the range.
+  | rescaled
+  | with_huge_coordinate
+
+pub fn any_patch(size: Size, edit rng: Rng) -> List<Point> {
+  patch(Kind.all[rng.below(Kind.all.size)], size, edit rng)
+}
+
+pub fn patch(kind: Kind, size: Size, edit rng: Rng) -> List<Point> {
+  require size >= 4
+
+  var points = placed(cloud(size, edit rng), edit rng)
+  (at, axis, sign) = (rng.below(size), rng.below(3), [1.0, -1.0][rng.below(2)])
+  far = sign * 10.0.pow(9.0 * rng.float())
+  match kind {
+    :ordinary => {}
+    :stray_first => shift(edit points[0], axis, far)
+    :stray_anywhere => shift(edit points[at], axis, far)
+    :nearly_round => points = nearly_round(size, edit rng)
+    :too_few => points.truncate(rng.below(4))
+    :no_spread => points.fill(points[at])
+    :with_nan => shift(edit points[at], axis, F64.nan())
+    :with_infinity => shift(edit points[at], axis, sign * F64.infinity())
+    :least_spread => {
+      points.fill(points[0])
+      shift(edit points[at], axis, sign * 1e-8)
+    }
+    :rescaled => {
+      power = if rng.below(2) == 0 { 170.0 * rng.float() } else { 144.0 + 2.0 * rng.float() }
+      points = scaled(cloud(size, edit rng), 10.0.pow(sign * power))
+    }
+    :with_huge_coordinate => shift(edit points[at], axis, sign * F64.max_value())
+  }
+
+  points
+}
+
+// Returns a cloud with any proportions, so that some come close to the boundaries between labels.
+pub fn cloud(size: Size, edit rng: Rng) -> List<Point> {
+  (width, depth) = (rng.float(), rng.float().powi(3))
+  List.filled_by(size, _ => {
+    Point { x: rng.normal(), y: width * rng.normal(), z: depth * rng.normal() }
+  })
+}
+
+pub fn placed(points: [Point], edit rng: Rng) -> List<Point> {
+  placement = Placement.random(edit rng)
+  points.map(point => placement.apply(point))
+}
+
+// Returns the corners of a regular tetrahedron, and puts any other points at its center.
+fn nearly_round(size: Size, edit rng: Rng) -> List<Point> {
+  corners = [(1.0, 1.0, 1.0), (1.0, -1.0, -1.0), (-1.0, 1.0, -1.0), (-1.0, -1.0, 1.0)]
+  var points = corners.map(((x, y, z)) => Point { x, y, z })
+  points.grow_to(size, Point { x: 0.0, y: 0.0, z: 0.0 })
+  placed(points, edit rng)
+}
+
+fn scaled(points: [Point], factor: F64) -> List<Point> {
+  points.map(point => Point { x: factor * point.x, y: factor * point.y, z: factor * point.z })
+}
+
+pub fn shift(edit point: Point, axis: Int, distance: F64) {
+  match axis {
+    0 => point.x += distance
+    1 => point.y += distance
+    else => point.z += distance
+  }
+}
