@@ -1,3 +1,4 @@
+import ./tests/awkward { shift }
 import ./tests/plain
 
 fn label_all(patches: [List<Point>]) -> List<Surface> {
@@ -13,6 +14,13 @@ fn box(x: F64, y: F64, z: F64) -> List<Point> {
     y: if (i & 2) == 0 { y } else { -y },
     z: if (i & 4) == 0 { z } else { -z },
   })
+}
+
+const origin = Point { x: 0.0, y: 0.0, z: 0.0 }
+
+// A box with this total variance, which its three axes share in these parts.
+fn box_with_variance(total: F64, parts: [F64; 3]) -> List<Point> {
+  box((total * parts[0]).sqrt(), (total * parts[1]).sqrt(), (total * parts[2]).sqrt())
 }
 
 fn is_near(found: Eigenvalues, largest: F64, middle: F64, smallest: F64) -> Bool {
@@ -78,4 +86,46 @@ test "one coordinate that isn't finite makes its patch undecidable" {
 test "a spread whose square doesn't fit is out of range" {
   size = each(5e-324, 1e-200, 1e-146, 1e146, 1e200, F64.max_value())
   expect label_one(box(size, size, size)) == Surface.undecidable(:out_of_range)
+}
+
+test "the range of the total variance ends at 1e-290 and at 1e290, whichever axes it's on" {
+  (parts, label) = each(
+    ([1.0, 0.0, 0.0], Label.ridge),
+    ([0.0, 1.0, 0.0], Label.ridge),
+    ([0.0, 0.0, 1.0], Label.ridge),
+    ([0.5, 0.0, 0.5], Label.wall),
+    ([0.25, 0.5, 0.25], Label.rubble),
+  )
+
+  (limit, inward) = each((1e-290, 1e-12), (1e290, -1e-12))
+  outside = label_one(box_with_variance(limit * (1.0 - inward), parts))
+  expect outside == Surface.undecidable(:out_of_range)
+
+  total = limit * (1.0 + inward)
+  inside = label_one(box_with_variance(total, parts))
+  sorted = parts.sorted_by(part => -part)
+  expect inside.label == label
+  expect is_near(inside.eigenvalues, total * sorted[0], total * sorted[1], total * sorted[2])
+}
+
+test "a patch that's out of range in one coordinate of one point still has a spread" {
+  var patch = List.filled(11, origin)
+  shift(edit patch[each(0..11)], each(0..3), each(5e-324, -1e-200, 1e200, -F64.max_value()))
+  expect label_one(patch) == Surface.undecidable(:out_of_range)
+}
+
+test "zero and minus zero are the same place" {
+  var patch = List.filled(5, origin)
+  patch[each(0..5)] = Point { x: -0.0, y: -0.0, z: -0.0 }
+  expect label_one(patch) == Surface.undecidable(:no_spread)
+}
+
+test "a patch gets the first reason that applies" {
+  var bad = origin
+  shift(edit bad, each(0..3), each(F64.nan(), F64.infinity(), -F64.infinity()))
+  expect label_one([bad; 3]) == Surface.undecidable(:too_few_points)
+  expect label_one([origin; 3]) == Surface.undecidable(:too_few_points)
+  expect label_one(box(1e200, 1e200, 1e200)[..3]) == Surface.undecidable(:too_few_points)
+  expect label_one([bad; 4]) == Surface.undecidable(:not_finite)
+  expect label_one(box(1e200, 1e200, 1e200) + [bad]) == Surface.undecidable(:not_finite)
 }

@@ -1,7 +1,7 @@
 // Labels two surveys of half a million made-up patches, each in one call, and checks every answer.
 // It's run by test/half_million.sh.
 
-import cavesurface { Label, Point, Reason, label_patches }
+import cavesurface { Label, Point, label_patches }
 import parallel
 import /examples/made_up { Survey }
 import ./plain
@@ -37,7 +37,7 @@ fn check(survey: Survey) {
       fail WrongAnswer { patch: i, problem: "it has another answer when it's alone" }
     }
 
-    reason = plain_reason(patch)
+    reason = plain.reason(patch)
     wanted = if reason is not none { [0.0; 3] } else { plain.eigenvalues(plain.covariance(patch)) }
     if not plain.agree(plain.listed(found.eigenvalues), wanted, 1e-13) {
       fail WrongAnswer { patch: i, problem: "its eigenvalues should be {wanted}" }
@@ -64,11 +64,4 @@ fn spoiled_survey() -> Survey {
 
 fn spoil(edit patch: [Point], number: Int) {
   if number % 2 == 0 { patch.fill(patch[0]) } else { patch[number % patch.size].y = F64.nan() }
-}
-
-// Says why a patch is undecidable, if it is. These surveys have no infinity, and none out of range.
-fn plain_reason(patch: [Point]) -> Reason? {
-  if patch.size <= 3 { return :too_few_points }
-  if patch.any(point => (point.x + point.y + point.z).is_nan()) { return :not_finite }
-  if patch.count(point => point == patch[0]) == patch.size { :no_spread } else { none }
 }

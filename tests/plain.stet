@@ -1,7 +1,7 @@
 // The plain version, which takes one matrix at a time. It follows the textbook, and calls none of
 // the package's code.
 
-import cavesurface { Eigenvalues, Label, Point }
+import cavesurface { Eigenvalues, Label, Point, Reason }
 
 pub type Square = [[F64; 3]; 3]
 
@@ -66,6 +66,18 @@ pub fn eigenvalues(matrix: Square) -> [F64; 3] {
   var diagonal = [a[0][0], a[1][1], a[2][2]]
   diagonal.sort_by(value => -value)
   diagonal
+}
+
+// Says why a patch is undecidable, if it is, by the README's table.
+pub fn reason(patch: [Point]) -> Reason? {
+  if patch.size <= 3 { return :too_few_points }
+
+  axes = [patch.map(point => point.x), patch.map(point => point.y), patch.map(point => point.z)]
+  if axes.any(axis => axis.any(value => not value.is_finite())) { return :not_finite }
+  if axes.all(axis => axis.all(value => value == axis[0])) { return :no_spread }
+
+  matrix = covariance(patch)
+  if 1e-290 <= matrix[0][0] + matrix[1][1] + matrix[2][2] <= 1e290 { none } else { :out_of_range }
 }
 
 pub fn label(sorted: [F64; 3]) -> Label {

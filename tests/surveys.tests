@@ -134,3 +134,17 @@ test "in any mix of awkward patches, each has the answer that it has alone" (cou
   patches = List.filled_by(count, _ => awkward.any_patch(rng.between(4, 60), edit rng))
   for i, found in label_all(patches) { expect found == label_all([patches[i]])[0] }
 }
+
+test "awkward patches get the plain version's reasons, eigenvalues and labels" (seed: u64) {
+  var rng = random.new(seed)
+  patches = awkward.Kind.all.map(kind => awkward.patch(kind, rng.between(4, 60), edit rng))
+  for i, found in label_all(patches) {
+    if plain.reason(patches[i]) is some(reason) {
+      expect found.label == :undecidable(reason)
+    } else {
+      wanted = plain.eigenvalues(plain.covariance(patches[i]))
+      expect plain.agree(plain.listed(found.eigenvalues), wanted, 1e-13)
+      expect found.label == plain.label(wanted) or is_on_a_boundary(wanted, 1e-13)
+    }
+  }
+}
