@@ -1,9 +1,11 @@
-// Labels two surveys of half a million made-up patches, each in one call, and checks every answer.
-// It's run by test/half_million.sh.
+// Labels made-up surveys of up to half a million patches, each in one call, and checks every
+// answer. It's run by test/half_million.sh.
 
 import cavesurface { Label, Point, label_patches }
 import parallel
+import random
 import /examples/made_up { Survey }
+import ./awkward { Kind }
 import ./plain
 
 const patch_count = 500_000
@@ -20,6 +22,8 @@ WrongAnswer is Shown {
 fn main() {
   check(spoiled_survey())
   check(made_up.whole_survey(patch_count, seed: 3))
+  check(awkward_survey())
+  for small_count in [0, 7, 5000] { check(lopsided_survey(small_count)) }
 }
 
 fn check(survey: Survey) {
@@ -30,7 +34,7 @@ fn check(survey: Survey) {
   }
 
   surfaces = label_patches(survey.points, survey.sizes)
-  parallel.each_index(patch_count, i => {
+  parallel.each_index(survey.sizes.size, i => {
     patch = survey.points[starts[i]..starts[i] + survey.sizes[i]]
     found = surfaces[i]
     if found != label_patches(patch, [patch.size])[0] {
@@ -50,6 +54,38 @@ fn check(survey: Survey) {
   })
 
   Console.print("All {surfaces.size.with_commas()} answers are right.")
+}
+
+// Every kind of awkward patch, mixed at random, so that each is beside the others in every lane.
+fn awkward_survey() -> Survey {
+  var rng = random.new(4), survey = Survey {}
+  for _ in 0..200_000 {
+    add(edit survey, awkward.any_patch(rng.between(4, 70), edit rng))
+  }
+
+  survey
+}
+
+// Two huge patches of each kind, with small ones between the pairs. The survey begins and ends with
+// a pair. A huge patch cuts its job short, and its lane goes on long after the others.
+fn lopsided_survey(small_count: Size) -> Survey {
+  var rng = random.new(5), survey = Survey {}
+  for i, kind in Kind.all {
+    for _ in 0..if i == 0 { 0 } else { small_count } {
+      add(edit survey, awkward.any_patch(rng.between(4, 12), edit rng))
+    }
+
+    for _ in 0..2 {
+      add(edit survey, awkward.patch(kind, rng.between(50_000, 200_000), edit rng))
+    }
+  }
+
+  survey
+}
+
+fn add(edit survey: Survey, patch: [Point]) {
+  survey.points.extend(patch)
+  survey.sizes.push(patch.size)
 }
 
 fn spoiled_survey() -> Survey {

@@ -148,3 +148,14 @@ test "awkward patches get the plain version's reasons, eigenvalues and labels" (
     }
   }
 }
+
+// This is the worst that we know of. The same number is added again and again, so its roundings
+// don't cancel, and the first point is as far out as it can be without being a stray.
+test "rounding grows no faster than a patch's size, even if its points repeat" (seed: u64) {
+  var rng = random.new(seed)
+  (distance, size) = (0.5 + rng.float(), 16 * rng.between(1, 2000))
+  patch =
+    List.filled_by(size, i => Point { x: if i % 16 == 0 { 0.0 } else { distance }, y: 0.0, z: 0.0 })
+  wanted = [distance * distance * 15.0 / 256.0, 0.0, 0.0]
+  expect plain.agree(plain.listed(label_all([patch])[0].eigenvalues), wanted, 1e-15 * F64(size))
+}
