@@ -34,7 +34,7 @@ export fn label_patches(points: [Point], sizes: [Size]) -> List<Surface> fails S
   claim fails == (sizes.sum() != points.size)
   claim if succeeds { result.size == sizes.size }
   claim if succeeds {
-    every i in 0..sizes.size { answer_fits(result[i], sizes[i]) }
+    every i in 0..sizes.size { answer_fits(result[i], patch_at(points, sizes, i)) }
   }
 
   claim terminates
@@ -64,7 +64,7 @@ simd fn Job.label(self, edit surfaces: [Surface]) {
   require @sizes.size == surfaces.size
   proved require @is_valid()
 
-  claim every i in 0..surfaces.size { answer_fits(surfaces[i], @sizes[i]) }
+  claim every i in 0..surfaces.size { answer_fits(surfaces[i], @patch(i)) }
 
   var patches = @first_patches(), totals = Totals()
   var solver = Solver(covariances(@points, patches, edit totals, _ => {}))
@@ -136,7 +136,7 @@ inline fn Job.answer(self, step: Size, patches: Patches, solver: Solver, edit su
   for lane in 0..patches.count {
     invariant @has_answered(step, surfaces)
     invariant every i in 0..surfaces.size {
-      if i % @run_size == step and i / @run_size < lane { answer_fits(surfaces[i], @sizes[i]) }
+      if i % @run_size == step and i / @run_size < lane { answer_fits(surfaces[i], @patch(i)) }
     }
 
     patch = lane * @run_size + step
@@ -154,9 +154,9 @@ inline fn Job.answer(self, step: Size, patches: Patches, solver: Solver, edit su
 
 // Says why a patch's covariance matrix can't be used.
 fn diagnose(patch: [Point]) -> Reason {
-  require patch.size > 0
+  require patch.size >= min_points
 
-  claim result is not :too_few_points
+  claim result == reason_for(patch)
 
   if not patch.all(point => point.x.is_finite() and point.y.is_finite() and point.z.is_finite()) {
     :not_finite
@@ -167,17 +167,59 @@ fn diagnose(patch: [Point]) -> Reason {
   }
 }
 
-// A patch is said to have too few points exactly when it has three or fewer. An answer is either
-// undecidable, with zeros for its eigenvalues, or has the label that its eigenvalues call for.
-// Those are in order, and none is negative or NaN.
-spec fn answer_fits(surface: Surface, size: Int) -> Bool {
+// The points that the caller handed in as patch number `i`.
+spec fn patch_at(points: [Point], sizes: [Size], i: Int) -> [Point] {
+  require 0 <= i < sizes.size, sizes.sum() == points.size
+
+  start = sizes[..i].sum()
+  points[start..start + sizes[i]]
+}
+
+// An answer is either undecidable, for the first reason that applies and with zeros for its
+// eigenvalues, or has the label that its eigenvalues call for. Those are in order, and none is
+// negative or NaN. A patch of three points or fewer never has a label.
+spec fn answer_fits(surface: Surface, patch: [Point]) -> Bool {
   values = surface.eigenvalues
-  (surface.label is :undecidable(:too_few_points)) == (size <= 3)
-    and if surface.label is :undecidable(_) {
-      values == Eigenvalues { largest: 0.0, middle: 0.0, smallest: 0.0 }
-    } else {
-      label_fits(surface) and values.largest >= values.middle >= values.smallest >= 0.0
-    }
+  if surface.label is :undecidable(reason) {
+    reason == reason_for(patch)
+      and values == Eigenvalues { largest: 0.0, middle: 0.0, smallest: 0.0 }
+  } else {
+    patch.size > 3
+      and label_fits(surface)
+      and values.largest >= values.middle >= values.smallest >= 0.0
+  }
+}
+
+// The reason that a patch has to be given, if it's undecidable.
+spec fn reason_for(patch: [Point]) -> Reason {
+  if patch.size <= 3 {
+    :too_few_points
+  } else if not are_finite(patch) {
+    :not_finite
+  } else if are_all_the_same(patch) {
+    :no_spread
+  } else {
+    :out_of_range
+  }
+}
+
+spec fn are_finite(patch: [Point]) -> Bool {
+  every point in patch {
+    point.x.is_finite() and point.y.is_finite() and point.z.is_finite()
+  }
+}
+
+spec fn are_all_the_same(patch: [Point]) -> Bool {
+  every point in patch {
+    point.x == patch[0].x and point.y == patch[0].y and point.z == patch[0].z
+  }
+}
+
+// The points of one of the job's patches.
+spec fn Job.patch(self, i: Int) -> [Point] {
+  require 0 <= i < @sizes.size, @is_valid()
+
+  @points[@start_of(i)..@start_of(i) + @sizes[i]]
 }
 
 // Where a patch's points begin.
@@ -214,7 +256,7 @@ spec fn Job.has_at(self, step: Size, patches: Patches) -> Bool {
 
 // Whether the first few patches of every run have their answers.
 spec fn Job.has_answered(self, steps: Int, surfaces: [Surface]) -> Bool {
-  surfaces.size == @sizes.size and every i in 0..surfaces.size {
-    if i % @run_size < steps { answer_fits(surfaces[i], @sizes[i]) }
+  @is_valid() and surfaces.size == @sizes.size and every i in 0..surfaces.size {
+    if i % @run_size < steps { answer_fits(surfaces[i], @patch(i)) }
   }
 }
