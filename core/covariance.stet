@@ -1,8 +1,10 @@
 // Forms the covariance matrices of a batch of patches. A patch is added up eight points at a time,
 // and its totals then go into its own lane of the batch.
 
+part covariance_model
+
 import masks
-import ./jacobi { Matrices, Row, lanes, zeros }
+import ./jacobi { LaneMatrix, Matrices, Row, lanes, zeros }
 
 // A survey point. All three coordinates have to be in the same unit.
 pub data Point { x: F64, y: F64, z: F64 }
@@ -30,9 +32,13 @@ pub inline fn covariances(
 ) -> Matrices {
   proved require patches.are_within(points.size)
 
+  claim are_matrices_of(result, points, patches)
+
   // Survey coordinates can be millions of times a patch's size, and their squares would drown its
   // spread. Measuring from one of its own points avoids that, and needs only one pass.
   for lane in 0..patches.count {
+    invariant every i in 0..lane { totals.has_first_pass(i, patches.patch(points, i)) }
+
     (start, end) = (patches.starts[lane], patches.ends[lane])
     if start < end {
       totals.set(lane, sums_around(points, start, end, points[start]))
@@ -50,9 +56,15 @@ pub inline fn covariances(
 // measures those patches again, from their centers.
 simd fn without_strays(points: [Point], patches: Patches, edit totals: Totals) -> Matrices {
   proved require patches.are_within(points.size)
+  proved require every i in 0..patches.count { totals.has_first_pass(i, patches.patch(points, i)) }
+
+  claim are_matrices_of(result, points, patches)
 
   spread = totals.spread(patches)
   for lane in 0..patches.count {
+    invariant every i in 0..lane { totals.has_last_pass(i, patches.patch(points, i)) }
+    invariant every i in lane..patches.count { totals.has_first_pass(i, patches.patch(points, i)) }
+
     (start, end) = (patches.starts[lane], patches.ends[lane])
     if start < end and spread.is_stray(lane) {
       first = points[start]
@@ -82,11 +94,18 @@ const points_ahead = 80
 inline fn sums_around(points: [Point], start: Size, end: Size, origin: Point) -> Sums {
   require start < end <= points.size
 
+  claim identical(result.total(), sums_of(points[start..end], origin))
+
   // The first vector takes the odd points, so that all the others are full.
   odd = (end - start - 1) % width + 1
   var sums = Sums.of(first_offsets(points, start, odd, origin)), at = start + odd
   fetch(points, start + points_ahead)
   while at + width <= end {
+    invariant start < at <= end and (end - at) % width == 0
+    invariant every k in 0..width {
+      identical(sums.part(k), part_of(points[start..end], origin, k, at - start))
+    }
+
     fetch(points, at + points_ahead)
     sums.add(offsets(points, at, origin))
     at += width
@@ -108,6 +127,10 @@ type Offsets { x: Vector = nothing, y: Vector = nothing, z: Vector = nothing }
 inline fn offsets(points: [Point], start: Size, origin: Point) -> Offsets {
   require start + width <= points.size
 
+  claim every k in 0..width {
+    identical(result.at(k), offset_of(points[start + k], origin))
+  }
+
   var found = Offsets {}
   for k in 0..width {
     found.x[k] = points[start + k].x - origin.x
@@ -121,6 +144,13 @@ inline fn offsets(points: [Point], start: Size, origin: Point) -> Offsets {
 // Like `offsets`, but those after the first `count` are zero, and so add nothing to any sum.
 inline fn first_offsets(points: [Point], start: Size, count: Size, origin: Point) -> Offsets {
   require 0 < count <= width, start + count <= points.size
+
+  claim every k in 0..width {
+    identical(
+      result.at(k),
+      if k < count { offset_of(points[start + k], origin) } else { no_offset },
+    )
+  }
 
   all = if start + width <= points.size {
     offsets(points, start, origin)
@@ -142,6 +172,8 @@ inline fn first_offsets(points: [Point], start: Size, count: Size, origin: Point
 fn padded(last: [Point]) -> [Point; width] {
   require 0 < last.size <= width
 
+  claim every k in 0..last.size { identical(result[k], last[k]) }
+
   var all = [last[0]; width]
   all[..last.size].copy_from(last)
   all
@@ -161,6 +193,8 @@ type Sums {
 }
 
 inline fn Sums.of(first: Offsets) -> Sums {
+  claim every k in 0..width { identical(result.part(k), LaneSums.of(first.at(k))) }
+
   var sums = Sums { x: first.x, y: first.y, z: first.z }
   for k in 0..width {
     (x, y, z) = (first.x[k], first.y[k], first.z[k])
@@ -172,6 +206,8 @@ inline fn Sums.of(first: Offsets) -> Sums {
 }
 
 inline fn Sums.add(edit self, more: Offsets) {
+  claim every k in 0..width { identical(@part(k), (old self).part(k).plus(more.at(k))) }
+
   for k in 0..width {
     (x, y, z) = (more.x[k], more.y[k], more.z[k])
     @x[k] += x
@@ -198,6 +234,9 @@ pub inline fn Totals.new() -> Totals { Totals {} }
 inline fn Totals.set(edit self, lane: Int, sums: Sums) {
   require 0 <= lane < lanes
 
+  claim identical(@at(lane), sums.total())
+  claim every other in 0..lanes { other == lane or identical(@at(other), (old self).at(other)) }
+
   all = total_each([sums.x, sums.y, sums.z, sums.xx, sums.yy, sums.zz, sums.xy, sums.xz])
   for k in 0..width { @first_eight[lane][k] = all[k] }
   for k in 0..width { @yz[lane][k] = sums.yz[k] }
@@ -207,6 +246,10 @@ inline fn Totals.set(edit self, lane: Int, sums: Sums) {
 type Spread { matrices: Matrices = Matrices {}, x: Row = zeros, y: Row = zeros, z: Row = zeros }
 
 inline fn Totals.spread(self, patches: Patches) -> Spread {
+  claim every i in 0..lanes {
+    identical(result.at(i), @at(i).spread(patches.ends[i] - patches.starts[i]))
+  }
+
   var spread = Spread {}
   for group in 0..lanes / width {
     first = group * width
@@ -255,6 +298,8 @@ inline fn eight_of(all: [Vector; lanes], first: Int) -> [Vector; width] {
 
 // Returns the sum of each vector's items.
 inline fn total_each(v: [Vector; width]) -> Vector {
+  claim every k in 0..width { identical(result[k], total_of(v[k])) }
+
   even = folded(folded(v[0], v[4], 4), folded(v[2], v[6], 4), 2)
   odd = folded(folded(v[1], v[5], 4), folded(v[3], v[7], 4), 2)
   folded(even, odd, 1)
@@ -269,6 +314,10 @@ inline fn folded(a: Vector, b: Vector, gap: Gap) -> Vector {
 }
 
 inline fn transposed(v: [Vector; width]) -> [Vector; width] {
+  claim every i in 0..width {
+    every k in 0..width { identical(result[i][k], v[k][i]) }
+  }
+
   var t = v
   for i in [0, 1, 2, 3] { (t[i], t[i + 4]) = exchanged(t[i], t[i + 4], 4) }
   for i in [0, 1, 4, 5] { (t[i], t[i + 2]) = exchanged(t[i], t[i + 2], 2) }

@@ -1,5 +1,7 @@
 // Diagonalizes covariance matrices with Jacobi rotations, one matrix in each vector lane.
 
+part jacobi_model
+
 import masks
 
 // How many matrices are worked on side by side. That's several vectors' worth, so that the
