@@ -105,8 +105,8 @@ pub inline fn Solver.eigenvalues(self, rotations: Int = max_rotations) -> [Row; 
   var chain = @chain
   for _ in @rotations..usual_rotations { chain.rotate() }
   for _ in usual_rotations..rotations {
-    if chain.settle() { break }
-    chain.rotate()
+    if chain.has_settled() { break }
+    chain.rotate_unsettled()
   }
 
   [variances(chain.hub, @units), variances(chain.near, @units), variances(chain.far, @units)]
@@ -192,19 +192,28 @@ inline fn Chain.rotate(edit self) {
   }
 }
 
-// Clears both entries of each lane where they no longer matter, and says whether that's all lanes.
-// Such a lane then keeps its answer to the last bit, however long the others take.
-inline fn Chain.settle(edit self) -> Bool {
-  var unsettled: u64 = 0
+// A lane that has settled is left as it is, so it keeps its answer to the last bit, however long
+// the others take.
+inline fn Chain.rotate_unsettled(edit self) {
+  var turned = copy self
+  turned.rotate()
   for k in 0..lanes {
-    is_needed =
-      matters(@near_square[k], @hub[k] - @near[k]) | matters(@far_square[k], @hub[k] - @far[k])
-    @near_square[k] = if is_needed { @near_square[k] } else { 0.0 }
-    @far_square[k] = if is_needed { @far_square[k] } else { 0.0 }
-    unsettled |= if is_needed { 1 } else { 0 }
+    is_needed = @is_unsettled(k)
+    @hub[k] = if is_needed { turned.hub[k] } else { @hub[k] }
+    @near[k] = if is_needed { turned.near[k] } else { @near[k] }
+    @far[k] = if is_needed { turned.far[k] } else { @far[k] }
+    @near_square[k] = if is_needed { turned.near_square[k] } else { @near_square[k] }
+    @far_square[k] = if is_needed { turned.far_square[k] } else { @far_square[k] }
   }
+}
 
-  unsettled == 0
+inline fn Chain.has_settled(self) -> Bool { masks.bitmask_x16(lane => @is_unsettled(lane)) == 0 }
+
+// Whether either of this lane's entries still matters.
+inline fn Chain.is_unsettled(self, k: Int) -> Bool {
+  require 0 <= k < lanes
+
+  matters(@near_square[k], @hub[k] - @near[k]) | matters(@far_square[k], @hub[k] - @far[k])
 }
 
 // An entry moves an eigenvalue by at most its own size, and at most its square over the gap
