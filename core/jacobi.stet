@@ -76,6 +76,8 @@ pub type Solver {
 }
 
 pub inline fn Solver.new(matrices: Matrices) -> Solver {
+  claim every lane in 0..lanes { identical(result.outcome(lane), matrices.at(lane).outcome()) }
+
   (scaled, units) = matrices.scaled()
   in_range = masks.bitmask_x16(lane => matrices.is_in_range(lane))
   Solver { chain: scaled.rotated(), units, in_range, rotations: 1 }
@@ -89,6 +91,8 @@ pub inline fn Solver.is_in_range(self, lane: Int) -> Bool {
 
 // Makes one of the rotations that `eigenvalues` would. That doesn't change what it returns.
 pub inline fn Solver.advance(edit self) {
+  claim every lane in 0..lanes { identical(@outcome(lane), (old self).outcome(lane)) }
+
   if @rotations < usual_rotations {
     @chain.rotate()
     @rotations += 1
@@ -102,9 +106,23 @@ pub inline fn Solver.eigenvalues(self, rotations: Int = max_rotations) -> [Row; 
     result[0][k] >= 0.0 and result[1][k] >= 0.0 and result[2][k] >= 0.0
   }
 
+  // With the usual limit, no lane's eigenvalues depend on how long the others take to settle.
+  claim if rotations == max_rotations {
+    every k in 0..lanes {
+      identical((result[0][k], result[1][k], result[2][k]), @outcome(k).eigenvalues)
+    }
+  }
+
   var chain = @chain
-  for _ in @rotations..usual_rotations { chain.rotate() }
-  for _ in usual_rotations..rotations {
+  for done in @rotations..usual_rotations {
+    invariant chain.ends_like(done, self)
+
+    chain.rotate()
+  }
+
+  for done in usual_rotations..rotations {
+    invariant if rotations == max_rotations { chain.ends_like(done, self) }
+
     if chain.has_settled() { break }
     chain.rotate_unsettled()
   }
@@ -118,6 +136,10 @@ const exponent_bits: u64 = 0x7ff << 52
 // Returns each matrix divided by a power of two, and that power. This is exact, and brings the
 // trace to between 1 and 2, so that squaring an entry can't overflow.
 inline fn Matrices.scaled(self) -> (Matrices, Row) {
+  claim every k in 0..lanes {
+    identical(result.0.at(k), @at(k).scaled()) and identical(result.1[k], @at(k).unit())
+  }
+
   var scaled = Matrices {}, units = zeros
   for k in 0..lanes {
     exponent = @trace(k).bits() & exponent_bits
@@ -160,6 +182,8 @@ inline fn Rotation.new(pp: F64, qq: F64, square: F64) -> Rotation {
 
 // Clears xy, which makes z the hub.
 inline fn Matrices.rotated(self) -> Chain {
+  claim every k in 0..lanes { identical(result.at(k), @at(k).first_rotated()) }
+
   var chain = Chain { hub: @zz }
   for k in 0..lanes {
     turn = Rotation(@xx[k], @yy[k], @xy[k] * @xy[k])
@@ -181,6 +205,8 @@ inline fn Matrices.rotated(self) -> Chain {
 // Clears the larger entry. The other is shared out between the two axes that were turned, so the
 // far axis becomes the hub. The old hub keeps the larger share, since the turn is at most 45°.
 inline fn Chain.rotate(edit self) {
+  claim every k in 0..lanes { identical(@at(k), (old self).at(k).rotated()) }
+
   for k in 0..lanes {
     turn = Rotation(@hub[k], @near[k], @near_square[k])
     (@hub[k], @near[k], @far[k]) = (@far[k], @hub[k] + turn.shift, @near[k] - turn.shift)
@@ -195,6 +221,11 @@ inline fn Chain.rotate(edit self) {
 // A lane that has settled is left as it is, so it keeps its answer to the last bit, however long
 // the others take.
 inline fn Chain.rotate_unsettled(edit self) {
+  claim every k in 0..lanes {
+    before = (old self).at(k)
+    identical(@at(k), if before.is_unsettled() { before.rotated() } else { before })
+  }
+
   var turned = copy self
   turned.rotate()
   for k in 0..lanes {
@@ -207,7 +238,13 @@ inline fn Chain.rotate_unsettled(edit self) {
   }
 }
 
-inline fn Chain.has_settled(self) -> Bool { masks.bitmask_x16(lane => @is_unsettled(lane)) == 0 }
+inline fn Chain.has_settled(self) -> Bool {
+  claim if result {
+    every k in 0..lanes { not @at(k).is_unsettled() }
+  }
+
+  masks.bitmask_x16(lane => @is_unsettled(lane)) == 0
+}
 
 // Whether either of this lane's entries still matters.
 inline fn Chain.is_unsettled(self, k: Int) -> Bool {
@@ -224,6 +261,7 @@ inline fn matters(square: F64, gap: F64) -> Bool { square > rounding * (gap.abs(
 // should be zero just below it.
 inline fn variances(diagonal: Row, units: Row) -> Row {
   claim every k in 0..lanes { result[k] >= 0.0 }
+  claim every k in 0..lanes { identical(result[k], variance_of(diagonal[k], units[k])) }
 
   var row = zeros
   for k in 0..lanes {
