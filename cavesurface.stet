@@ -5,7 +5,7 @@ pub module
 must not panic
 
 import parallel
-import ./core/covariance { Patches, Totals, covariances }
+import ./core/covariance { Patches, Totals, covariances, matrix_of }
 import ./core/jacobi { Solver, lanes }
 import ./core/labels { label_fits }
 import ./core/plan { Plan, RunSize }
@@ -37,6 +37,11 @@ export fn label_patches(points: [Point], sizes: [Size]) -> List<Surface> fails S
     every i in 0..sizes.size { answer_fits(result[i], patch_at(points, sizes, i)) }
   }
 
+  // Each answer comes from its own patch's points and nothing else, to the last bit.
+  claim if succeeds {
+    every i in 0..sizes.size { identical(result[i], answer_for(patch_at(points, sizes, i))) }
+  }
+
   claim terminates
 
   work = Plan(sizes, points.size)
@@ -64,17 +69,20 @@ simd fn Job.label(self, edit surfaces: [Surface]) {
   require @sizes.size == surfaces.size
   proved require @is_valid()
 
-  claim every i in 0..surfaces.size { answer_fits(surfaces[i], @patch(i)) }
+  claim every i in 0..surfaces.size { @is_answer(i, surfaces[i]) }
 
   var patches = @first_patches(), totals = Totals()
   var solver = Solver(covariances(@points, patches, edit totals, _ => {}))
   steps = min(@run_size, @sizes.size)
   for step in 1..steps {
     invariant @has_at(step - 1, patches) and @has_answered(step - 1, surfaces)
+    invariant @is_solving(patches, solver)
 
     // One batch is rotated while the next is added up, so that memory is being read all the time.
     next = @patches_after(patches, step)
     matrices = covariances(@points, next, edit totals, lane => {
+      invariant @is_solving(patches, solver)
+
       if lane % 2 == 0 { solver.advance() }
     })
 
@@ -129,6 +137,7 @@ inline fn Job.patches_after(self, before: Patches, step: Size) -> Patches {
 // Finishes the rotations for one step's patches, and writes their answers.
 inline fn Job.answer(self, step: Size, patches: Patches, solver: Solver, edit surfaces: [Surface]) {
   proved require step < @run_size, @has_at(step, patches), @has_answered(step, surfaces)
+  proved require @is_solving(patches, solver)
 
   claim @has_answered(step + 1, surfaces)
 
@@ -136,7 +145,7 @@ inline fn Job.answer(self, step: Size, patches: Patches, solver: Solver, edit su
   for lane in 0..patches.count {
     invariant @has_answered(step, surfaces)
     invariant every i in 0..surfaces.size {
-      if i % @run_size == step and i / @run_size < lane { answer_fits(surfaces[i], @patch(i)) }
+      if i % @run_size == step and i / @run_size < lane { @is_answer(i, surfaces[i]) }
     }
 
     patch = lane * @run_size + step
@@ -173,6 +182,15 @@ spec fn patch_at(points: [Point], sizes: [Size], i: Int) -> [Point] {
 
   start = sizes[..i].sum()
   points[start..start + sizes[i]]
+}
+
+// The answer that the code works out for one patch, with no other patches in sight.
+spec fn answer_for(patch: [Point]) -> Surface {
+  if patch.size <= 3 { return Surface.undecidable(:too_few_points) }
+
+  outcome = matrix_of(patch).outcome()
+  (a, b, c) = outcome.eigenvalues
+  if outcome.is_in_range { Surface.of(a, b, c) } else { Surface.undecidable(reason_for(patch)) }
 }
 
 // An answer is either undecidable, for the first reason that applies and with zeros for its
@@ -254,9 +272,23 @@ spec fn Job.has_at(self, step: Size, patches: Patches) -> Bool {
     }
 }
 
+// Whether each lane of the solver is on its way to the eigenvalues of that lane's patch.
+spec fn Job.is_solving(self, patches: Patches, solver: Solver) -> Bool {
+  patches.are_within(@points.size) and every lane in 0..patches.count {
+    patch = patches.patch(@points, lane)
+    patch.size == 0 or identical(solver.outcome(lane), matrix_of(patch).outcome())
+  }
+}
+
+spec fn Job.is_answer(self, i: Int, surface: Surface) -> Bool {
+  require 0 <= i < @sizes.size, @is_valid()
+
+  answer_fits(surface, @patch(i)) and identical(surface, answer_for(@patch(i)))
+}
+
 // Whether the first few patches of every run have their answers.
 spec fn Job.has_answered(self, steps: Int, surfaces: [Surface]) -> Bool {
   @is_valid() and surfaces.size == @sizes.size and every i in 0..surfaces.size {
-    if i % @run_size < steps { answer_fits(surfaces[i], @patch(i)) }
+    if i % @run_size < steps { @is_answer(i, surfaces[i]) }
   }
 }
