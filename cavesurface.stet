@@ -5,7 +5,7 @@ pub module
 must not panic
 
 import parallel
-import ./core/covariance { Patches, Totals, covariances, matrix_of }
+import ./core/covariance { Patches, Totals, are_all_the_same, are_finite, covariances, matrix_of }
 import ./core/jacobi { Solver, lanes }
 import ./core/labels { label_fits }
 import ./core/plan { Plan, RunSize }
@@ -151,6 +151,11 @@ inline fn Job.answer(self, step: Size, patches: Patches, solver: Solver, edit su
     patch = lane * @run_size + step
     surfaces.prefetch(patch + 4)
     (start, end) = (patches.starts[lane], patches.ends[lane])
+    proof if start < end {
+      covariance.no_spread_gives_zero(@points[start..end])
+      covariance.bad_point_shows(@points[start..end])
+    }
+
     surfaces[patch] = if end - start < min_points {
       Surface.undecidable(:too_few_points)
     } else if not solver.is_in_range(lane) {
@@ -195,7 +200,7 @@ spec fn answer_for(patch: [Point]) -> Surface {
 
 // An answer is either undecidable, for the first reason that applies and with zeros for its
 // eigenvalues, or has the label that its eigenvalues call for. Those are in order, and none is
-// negative or NaN. A patch of three points or fewer never has a label.
+// negative or NaN. Only a patch of four or more finite points, not all the same, has a label.
 spec fn answer_fits(surface: Surface, patch: [Point]) -> Bool {
   values = surface.eigenvalues
   if surface.label is :undecidable(reason) {
@@ -203,6 +208,8 @@ spec fn answer_fits(surface: Surface, patch: [Point]) -> Bool {
       and values == Eigenvalues { largest: 0.0, middle: 0.0, smallest: 0.0 }
   } else {
     patch.size > 3
+      and are_finite(patch)
+      and not are_all_the_same(patch)
       and label_fits(surface)
       and values.largest >= values.middle >= values.smallest >= 0.0
   }
@@ -218,18 +225,6 @@ spec fn reason_for(patch: [Point]) -> Reason {
     :no_spread
   } else {
     :out_of_range
-  }
-}
-
-spec fn are_finite(patch: [Point]) -> Bool {
-  every point in patch {
-    point.x.is_finite() and point.y.is_finite() and point.z.is_finite()
-  }
-}
-
-spec fn are_all_the_same(patch: [Point]) -> Bool {
-  every point in patch {
-    point.x == patch[0].x and point.y == patch[0].y and point.z == patch[0].z
   }
 }
 

@@ -1,7 +1,7 @@
 // Forms the covariance matrices of a batch of patches. A patch is added up eight points at a time,
 // and its totals then go into its own lane of the batch.
 
-part covariance_model
+part covariance_model, covariance_laws
 
 import masks
 import ./jacobi { LaneMatrix, Matrices, Row, lanes, zeros }

@@ -29,9 +29,12 @@ spec fn last_origin(patch: [Point]) -> Point {
 
   first = patch[0]
   spread = sums_of(patch, first).spread(patch.size)
-  (x, y, z) = (spread.center.x, spread.center.y, spread.center.z)
-  if x * x + y * y + z * z > 16.0 * spread.matrix.trace() {
-    Point { x: first.x + x, y: first.y + y, z: first.z + z }
+  if spread.has_stray() {
+    Point {
+      x: first.x + spread.center.x,
+      y: first.y + spread.center.y,
+      z: first.z + spread.center.z,
+    }
   } else {
     first
   }
@@ -40,6 +43,11 @@ spec fn last_origin(patch: [Point]) -> Point {
 data LaneSums { x: F64, y: F64, z: F64, xx: F64, yy: F64, zz: F64, xy: F64, xz: F64, yz: F64 }
 
 data LaneSpread { matrix: LaneMatrix, center: Point }
+
+spec fn LaneSpread.has_stray(self) -> Bool {
+  (x, y, z) = (@center.x, @center.y, @center.z)
+  x * x + y * y + z * z > 16.0 * @matrix.trace()
+}
 
 spec fn sums_of(patch: [Point], origin: Point) -> LaneSums {
   require patch.size > 0
