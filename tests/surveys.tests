@@ -65,6 +65,33 @@ test "moving and turning a patch leaves its label alone" (seed: u64) {
   }
 }
 
+// These turns round nothing, so the margin can be as small as it is for the plain version.
+test "quarter turns, and the order of its points, leave an awkward patch's answer alone" (
+  seed: u64,
+) {
+  var rng = random.new(seed)
+  for kind in awkward.Kind.all {
+    patch = awkward.patch(kind, rng.between(4, 60), edit rng)
+    var turned = copy patch
+    for _ in 0..rng.below(8) {
+      is_around_z = rng.below(2) == 0
+      for edit p in turned {
+        p = if is_around_z {
+          Point { x: -p.y, y: p.x, z: p.z }
+        } else {
+          Point { x: p.x, y: -p.z, z: p.y }
+        }
+      }
+    }
+
+    rng.shuffle(edit turned)
+    (found, wanted) = (label_all([turned])[0], label_all([patch])[0])
+    values = plain.listed(wanted.eigenvalues)
+    expect plain.agree(plain.listed(found.eigenvalues), values, 1e-13)
+    expect found.label == wanted.label or is_on_a_boundary(values, 1e-13)
+  }
+}
+
 test "a patch that's a millionth away from a boundary stays on its side" (seed: u64) {
   var rng = random.new(seed)
   (over, under) = ((0.1 * (1.0 + 1e-6)).sqrt(), (0.1 * (1.0 - 1e-6)).sqrt())
