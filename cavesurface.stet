@@ -32,6 +32,7 @@ const blank = Surface {
 export fn label_patches(points: [Point], sizes: [Size]) -> List<Surface> fails SizeMismatch {
   // Only sizes that don't add up are refused, and otherwise each patch gets one answer.
   claim fails == (sizes.sum() != points.size)
+  claim (fails :points_missing) == (sizes.sum() > points.size)
   claim if succeeds { result.size == sizes.size }
   claim if succeeds {
     every i in 0..sizes.size { answer_fits(result[i], patch_at(points, sizes, i)) }

@@ -52,6 +52,11 @@ test "sizes that don't add up to the points are refused" {
   expect label_patches(points, []) fails :points_left_over
 }
 
+test "a refusal's message says which way the sizes are off" {
+  expect "{SizeMismatch.points_missing}".contains("add up to more than")
+  expect "{SizeMismatch.points_left_over}".contains("add up to less than")
+}
+
 test "three points are too few, and four are enough" {
   points = box(1.0, 1.0, 1.0)
   expect label_one(points[..each(0..4)]) == Surface.undecidable(:too_few_points)

@@ -33,6 +33,7 @@ pub data Plan {
 
 pub fn Plan.new(sizes: [Size], point_count: Size) -> Plan fails SizeMismatch {
   claim fails == (sizes.sum() != point_count)
+  claim (fails :points_missing) == (sizes.sum() > point_count)
   claim if succeeds {
     are_run_starts(result.run_starts, sizes, result.run_size)
       and are_job_starts(result.job_starts, sizes.size, result.run_size)
@@ -52,6 +53,7 @@ pub fn Plan.new(sizes: [Size], point_count: Size) -> Plan fails SizeMismatch {
 fn run_starts(sizes: [Size], point_count: Size, run_size: RunSize) -> List<Size>
     fails SizeMismatch {
   claim fails == (sizes.sum() != point_count)
+  claim (fails :points_missing) == (sizes.sum() > point_count)
   claim if succeeds { are_run_starts(result, sizes, run_size) }
 
   totals = parallel.filled_by(sizes.size.ceil_div(run_size), run => {
