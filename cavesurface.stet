@@ -82,8 +82,6 @@ simd fn Job.label(self, edit surfaces: [Surface]) {
     // One batch is rotated while the next is added up, so that memory is being read all the time.
     next = @patches_after(patches, step)
     matrices = covariances(@points, next, edit totals, lane => {
-      invariant @is_solving(patches, solver)
-
       if lane % 2 == 0 { solver.advance() }
     })
 

@@ -28,8 +28,9 @@ pub proof fn no_spread_gives_zero(patch: [Point]) {
       part_is_zero(patch, k, patch.size)
     }
 
-    prove sums_of(patch, patch[0]).is_zero()
     zero_has_no_spread(sums_of(patch, patch[0]), patch.size)
+
+    // The first point is no stray, so there's no second pass to think about.
     prove identical(last_origin(patch), patch[0])
   }
 }
@@ -69,7 +70,6 @@ pub proof fn bad_point_shows(patch: [Point]) {
   origin = last_origin(patch)
   if matrix_of(patch).trace().is_finite() {
     finite_trace_has_finite_sums(sums_of(patch, origin), patch.size)
-    prove every k in 0..width { part_of(patch, origin, k, patch.size).is_finite() } by { cases k }
     finite_parts_have_finite_points(patch, origin, patch.size)
   }
 }

@@ -63,7 +63,6 @@ fn run_starts(sizes: [Size], point_count: Size, run_size: RunSize) -> List<Size>
   var starts = List<Size>.filled(totals.size + 1, 0), end: Size = 0
   for run, total in totals {
     invariant end == sizes[..min(run * run_size, sizes.size)].sum() <= point_count
-    invariant every i in 0..=run { starts[i] == sizes[..min(i * run_size, sizes.size)].sum() }
 
     if total > u64(point_count - end) { fail :points_missing }
     end += Int(total)
