@@ -86,3 +86,18 @@ test "making rotations early doesn't change one bit of an answer" (early: u8, se
   squares = awkward_matrices(seed)
   expect solve(squares, early: early % 16) == solve(squares)
 }
+
+// The usual rotations are nearly always enough, so no test of whole matrices would notice a slip in
+// this rule. `moved` is how far such an entry moves the eigenvalues of a two-by-two matrix.
+test "an entry matters if it moves an eigenvalue by more than rounding, and not if by far less" {
+  for gap in [0.0] + List.filled_by(25, i => 0.1.powi(i)) {
+    for entry in List.filled_by(25, i => 0.1.powi(i)) {
+      square = entry * entry
+      moved = square / (gap / 2.0 + (gap * gap / 4.0 + square).sqrt())
+      if moved > 2e-16 { expect matters(square, gap) and matters(square, -gap) }
+      if moved < 2e-17 {
+        expect not matters(square, gap) and not matters(square, -gap)
+      }
+    }
+  }
+}
