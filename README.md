@@ -68,21 +68,34 @@ work those out in software, so expect them to be many times slower.
 
 ## How sure it is
 **Proved,** for every input:
-- The call ends, and doesn't panic. It fails exactly when the sizes don't add up, and otherwise
-  gives as many answers as there are patches.
-- A patch is reported as having too few points exactly when it has three or fewer.
+- The call ends, and doesn't panic. It fails exactly when the sizes don't add up, and says which way
+  they're off. Otherwise it gives one answer for each patch, in your order.
+- A patch's answer depends on its own points alone. It's the same, to the last bit, alone and in any
+  survey.
+- A patch is reported as `too_few_points`, `not_finite` or `no_spread` exactly when that's the first
+  reason in the table that applies to its points.
+- Any other patch is `out_of_range` exactly when its total variance, as the package works it out,
+  isn't between 1e-290 and 1e290.
 - An answer is either undecidable, with zeros, or has the label that the table gives for the
   eigenvalues beside it. Those are in order, and none is negative or NaN.
 
+The proofs tie each answer to a model of one patch (core/covariance_model.stet and
+core/jacobi_model.stet). The model repeats the code's arithmetic, and shares its formulas for a
+rotation and for when to stop. So it shows where an answer comes from, and not that the numbers are
+accurate. A change to the arithmetic has to be made in the model too. The proofs take Stet's
+standard library on trust, and that parallel work gives a plain loop's result.
+
 **Only tested:**
-- That the eigenvalues are the right ones. On patches of a few dozen points they agree with a plain
-  version (tests/plain.stet) to within 1e-13 of the largest. So read one that's smaller than that
-  as zero. Rounding grows with a patch's size, and the sum of the three was off by about 1e-13 for
-  one of 16 million points.
+- That the eigenvalues and the total variance are the right ones, and that the eigenvalues are
+  finite. On patches of a few dozen points they agree with a plain version (tests/plain.stet) to
+  within 1e-13 of the largest. So read one that's smaller than that as zero.
+- That rounding stays small in a large patch. Scattered points kept to 1e-13 in patches of up to
+  200,000. It's worst when the same few points repeat, where it grows by about 1e-16 of the largest
+  eigenvalue for each point, and was 1e-10 for two million.
 - That moving or turning a patch leaves its label alone, away from a boundary. Moving a patch rounds
   its coordinates, so the boundary is as wide as that rounding is beside the patch's size.
-- That the other three reasons for being undecidable are given when they apply, and only then.
-- That a patch gets the same answer, to the last bit, alone and beside any others.
 
-test/half_million.sh also checks the optimized builds, with and without AVX-512. Each patch of two
-surveys of half a million is compared with the plain version, and with its own answer when alone.
+test/half_million.sh also checks the optimized builds, with and without AVX-512. Each patch is
+compared with the plain version, and with its own answer when alone. It has two surveys of half a
+million patches, one of 200,000 awkward ones (with NaNs, infinities, far strays, and spreads in and
+out of range), and three with huge patches, alone or among small ones.
