@@ -186,3 +186,10 @@ test "rounding grows no faster than a patch's size, even if its points repeat" (
   wanted = [distance * distance * 15.0 / 256.0, 0.0, 0.0]
   expect plain.agree(plain.listed(label_all([patch])[0].eigenvalues), wanted, 1e-15 * F64(size))
 }
+
+test "a large patch whose points repeat has the eigenvalues that were worked out by hand" {
+  patch =
+    List.filled_by(32_000, i => Point { x: if i % 16 == 0 { 0.0 } else { 0.7 }, y: 0.0, z: 0.0 })
+  wanted = [0.7 * 0.7 * 15.0 / 256.0, 0.0, 0.0]
+  expect plain.agree(plain.listed(label_all([patch])[0].eigenvalues), wanted, 1e-13)
+}
