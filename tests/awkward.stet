@@ -20,6 +20,8 @@ pub type Kind =
   // It's scaled by up to 1e170 either way, and is often close to an end of the range.
   | rescaled
   | with_huge_coordinate
+  // A few points come up again and again, so the roundings of their sums don't cancel.
+  | repeating
 
 pub fn any_patch(size: Size, edit rng: Rng) -> List<Point> {
   patch(Kind.all[rng.below(Kind.all.size)], size, edit rng)
@@ -49,6 +51,7 @@ pub fn patch(kind: Kind, size: Size, edit rng: Rng) -> List<Point> {
       points = scaled(cloud(size, edit rng), 10.0.pow(sign * power))
     }
     :with_huge_coordinate => shift(edit points[at], axis, sign * F64.max_value())
+    :repeating => points = repeating(size, edit rng)
   }
 
   points
@@ -73,6 +76,18 @@ fn nearly_round(size: Size, edit rng: Rng) -> List<Point> {
   var points = corners.map(((x, y, z)) => Point { x, y, z })
   points.grow_to(size, Point { x: 0.0, y: 0.0, z: 0.0 })
   placed(points, edit rng)
+}
+
+// Returns copies of two to five points, which come in turns, in long runs or in any order. The
+// first may be rare, so that the patch is measured from far out. It's left near the origin, where
+// its coordinates have all their digits.
+fn repeating(size: Size, edit rng: Rng) -> List<Point> {
+  few = cloud(rng.between(2, 5), edit rng)
+  (period, order) = (rng.between(2, 24), rng.below(3))
+  List.filled_by(size, i => {
+    turn = [i % period, i * period / size, rng.below(period)][order]
+    if turn == 0 { few[0] } else { few[1 + turn % (few.size - 1)] }
+  })
 }
 
 fn scaled(points: [Point], factor: F64) -> List<Point> {

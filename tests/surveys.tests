@@ -162,29 +162,48 @@ test "in any mix of awkward patches, each has the answer that it has alone" (cou
   for i, found in label_all(patches) { expect found == label_all([patches[i]])[0] }
 }
 
+fn agrees_with_plain(found: Surface, patch: [Point]) -> Bool {
+  if plain.reason(patch) is some(reason) { return found.label == :undecidable(reason) }
+
+  wanted = plain.eigenvalues(plain.covariance(patch))
+  plain.agree(plain.listed(found.eigenvalues), wanted, 1e-13)
+    and (found.label == plain.label(wanted) or is_on_a_boundary(wanted, 1e-13))
+}
+
 test "awkward patches get the plain version's reasons, eigenvalues and labels" (seed: u64) {
   var rng = random.new(seed)
   patches = awkward.Kind.all.map(kind => awkward.patch(kind, rng.between(4, 60), edit rng))
-  for i, found in label_all(patches) {
-    if plain.reason(patches[i]) is some(reason) {
-      expect found.label == :undecidable(reason)
-    } else {
-      wanted = plain.eigenvalues(plain.covariance(patches[i]))
-      expect plain.agree(plain.listed(found.eigenvalues), wanted, 1e-13)
-      expect found.label == plain.label(wanted) or is_on_a_boundary(wanted, 1e-13)
-    }
-  }
+  for i, found in label_all(patches) { expect agrees_with_plain(found, patches[i]) }
+}
+
+test "a large patch of any kind agrees with the plain version as closely as a small one" (
+  kind: awkward.Kind,
+  seed: u64,
+) {
+  var rng = random.new(seed)
+  patch = awkward.patch(kind, rng.between(60, 5000), edit rng)
+  expect agrees_with_plain(label_all([patch])[0], patch)
+}
+
+// Repeating a whole patch changes neither its center nor its spread.
+test "a patch has the same eigenvalues however many times it's repeated" (seed: u64) {
+  var rng = random.new(seed)
+  kinds: List<awkward.Kind> = [:ordinary, :stray_first, :repeating]
+  patch = awkward.patch(kinds[rng.below(kinds.size)], 32, edit rng)
+  found = label_all([patch, patch.repeat(rng.between(2, 1000))])
+  expect plain.agree(plain.listed(found[1].eigenvalues), plain.listed(found[0].eigenvalues), 1e-13)
 }
 
 // This is the worst that we know of. The same number is added again and again, so its roundings
 // don't cancel, and the first point is as far out as it can be without being a stray.
-test "rounding grows no faster than a patch's size, even if its points repeat" (seed: u64) {
+test "rounding stays small at any size, even if a patch's points repeat" (seed: u64) {
   var rng = random.new(seed)
   (distance, size) = (0.5 + rng.float(), 16 * rng.between(1, 2000))
   patch =
     List.filled_by(size, i => Point { x: if i % 16 == 0 { 0.0 } else { distance }, y: 0.0, z: 0.0 })
   wanted = [distance * distance * 15.0 / 256.0, 0.0, 0.0]
-  expect plain.agree(plain.listed(label_all([patch])[0].eigenvalues), wanted, 1e-15 * F64(size))
+  tolerance = min(1e-15 * F64(size), 1e-13)
+  expect plain.agree(plain.listed(label_all([patch])[0].eigenvalues), wanted, tolerance)
 }
 
 test "a large patch whose points repeat has the eigenvalues that were worked out by hand" {
