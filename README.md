@@ -87,15 +87,13 @@ standard library on trust, and that parallel work gives a plain loop's result.
 
 **Only tested:**
 - That the eigenvalues and the total variance are the right ones, and that the eigenvalues are
-  finite. On patches of a few dozen points they agree with a plain version (tests/plain.stet) to
-  within 1e-13 of the largest. So read one that's smaller than that as zero.
-- That rounding stays small in a large patch. Scattered points kept to 1e-13 in patches of up to
-  200,000. It's worst when the same few points repeat, where it grows by about 1e-16 of the largest
-  eigenvalue for each point, and was 1e-10 for two million.
+  finite. They agree with a plain version (tests/plain.stet) to within 1e-13 of the largest, so read
+  one that's smaller than that as zero. That's tested on patches of up to 200,000 points, whether
+  they're scattered or the same few repeat.
 - That moving or turning a patch leaves its label alone, away from a boundary. Moving a patch rounds
   its coordinates, so the boundary is as wide as that rounding is beside the patch's size.
 
 test/half_million.sh also checks the optimized builds, with and without AVX-512. Each patch is
 compared with the plain version, and with its own answer when alone. It has two surveys of half a
-million patches, one of 200,000 awkward ones (with NaNs, infinities, far strays, and spreads in and
-out of range), and three with huge patches, alone or among small ones.
+million patches, one of 200,000 awkward ones (with NaNs, infinities, far strays, repeated points,
+and spreads in and out of range), and three with huge patches, alone or among small ones.

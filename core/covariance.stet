@@ -40,9 +40,7 @@ pub inline fn covariances(
     invariant every i in 0..lane { totals.has_first_pass(i, patches.patch(points, i)) }
 
     (start, end) = (patches.starts[lane], patches.ends[lane])
-    if start < end {
-      totals.set(lane, sums_around(points, start, end, points[start]))
-    }
+    if start < end { totals.add_up(lane, points, start, end, points[start]) }
 
     after_patch(lane)
   }
@@ -74,7 +72,7 @@ simd fn without_strays(points: [Point], patches: Patches, edit totals: Totals) -
         z: first.z + spread.z[lane],
       }
 
-      totals.set(lane, sums_around(points, start, end, center))
+      totals.add_up(lane, points, start, end, center)
     }
   }
 
@@ -91,10 +89,44 @@ const nothing: Vector = [0.0; width]
 // How far ahead of the points in hand others are fetched from memory.
 const points_ahead = 80
 
+// How many points are added up plainly. If they repeat, each can cost 1e-16 of the largest
+// eigenvalue, so a larger patch is added up a block at a time.
+const block_size = 256
+
+// Adds up the blocks' sums. What each addition loses to rounding is carried into the next, so the
+// error doesn't grow with the patch.
+simd fn sums_by_blocks(points: [Point], start: Size, end: Size, origin: Point) -> Sums {
+  require start < end <= points.size
+
+  claim every k in 0..width {
+    identical(result.part(k), blocks_of(points[start..end], origin, k, end - start).sums)
+  }
+
+  // The first block takes the odd points, so that all the others are full.
+  var at = start + (end - start - 1) % block_size + 1
+  var sums = sums_around(points, start, at, origin), lost = Sums {}
+  while at + block_size <= end {
+    invariant start < at <= end and (end - at) % block_size == 0
+    invariant every k in 0..width {
+      done = blocks_of(points[start..end], origin, k, at - start)
+      identical(sums.part(k), done.sums) and identical(lost.part(k), done.lost)
+    }
+
+    step = sums_around(points, at, at + block_size, origin).plus(lost)
+    next = sums.plus(step)
+    (sums, lost) = (next, step.minus(next.minus(sums)))
+    at += block_size
+  }
+
+  sums
+}
+
 inline fn sums_around(points: [Point], start: Size, end: Size, origin: Point) -> Sums {
   require start < end <= points.size
 
-  claim identical(result.total(), sums_of(points[start..end], origin))
+  claim every k in 0..width {
+    identical(result.part(k), part_of(points[start..end], origin, k, end - start))
+  }
 
   // The first vector takes the odd points, so that all the others are full.
   odd = (end - start - 1) % width + 1
@@ -181,9 +213,9 @@ fn padded(last: [Point]) -> [Point; width] {
 
 // Running totals of one patch's offsets and of their products, each in eight parts.
 type Sums {
-  x: Vector,
-  y: Vector,
-  z: Vector,
+  x: Vector = nothing,
+  y: Vector = nothing,
+  z: Vector = nothing,
   xx: Vector = nothing,
   yy: Vector = nothing,
   zz: Vector = nothing,
@@ -222,6 +254,46 @@ inline fn Sums.add(edit self, more: Offsets) {
   }
 }
 
+inline fn Sums.plus(self, other: Sums) -> Sums {
+  claim every k in 0..width { identical(result.part(k), both(@part(k), other.part(k))) }
+
+  var sums = copy self
+  for k in 0..width {
+    sums.x[k] += other.x[k]
+    sums.y[k] += other.y[k]
+    sums.z[k] += other.z[k]
+    sums.xx[k] += other.xx[k]
+    sums.yy[k] += other.yy[k]
+    sums.zz[k] += other.zz[k]
+    sums.xy[k] += other.xy[k]
+    sums.xz[k] += other.xz[k]
+    sums.yz[k] += other.yz[k]
+  }
+
+  sums
+}
+
+inline fn Sums.minus(self, other: Sums) -> Sums {
+  claim every k in 0..width {
+    identical(result.part(k), difference(@part(k), other.part(k)))
+  }
+
+  var sums = copy self
+  for k in 0..width {
+    sums.x[k] -= other.x[k]
+    sums.y[k] -= other.y[k]
+    sums.z[k] -= other.z[k]
+    sums.xx[k] -= other.xx[k]
+    sums.yy[k] -= other.yy[k]
+    sums.zz[k] -= other.zz[k]
+    sums.xy[k] -= other.xy[k]
+    sums.xz[k] -= other.xz[k]
+    sums.yz[k] -= other.yz[k]
+  }
+
+  sums
+}
+
 // The sums of each lane's patch. Eight of the nine are added up into one vector, in the order that
 // Sums has them. The ninth is left in parts, to be added up along with those of other lanes.
 pub type Totals {
@@ -230,6 +302,27 @@ pub type Totals {
 }
 
 pub inline fn Totals.new() -> Totals { Totals {} }
+
+// Sets a lane's sums to those of the points from `start` up to `end`.
+inline fn Totals.add_up(
+  edit self,
+  lane: Int,
+  points: [Point],
+  start: Size,
+  end: Size,
+  origin: Point,
+) {
+  require 0 <= lane < lanes, start < end <= points.size
+
+  claim identical(@at(lane), sums_of(points[start..end], origin))
+  claim every other in 0..lanes { other == lane or identical(@at(other), (old self).at(other)) }
+
+  if end - start <= block_size {
+    @set(lane, sums_around(points, start, end, origin))
+  } else {
+    @set(lane, sums_by_blocks(points, start, end, origin))
+  }
+}
 
 inline fn Totals.set(edit self, lane: Int, sums: Sums) {
   require 0 <= lane < lanes

@@ -71,3 +71,8 @@ test "a matrix is the same in every lane, whatever points are on either side of 
   found = covariance_in(each(0..lanes), junk + patch + junk, junk.size, junk.size + patch.size)
   expect found == covariance(patch)
 }
+
+test "every point counts once, when a patch is just under or over a whole number of blocks" {
+  count = each(1, 2, 3) * block_size + each(-1, 0, 1, width, width + 1)
+  expect agrees_with_plain(cloud(count, 5e6, 1), 1e-14)
+}

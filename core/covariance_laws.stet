@@ -24,8 +24,8 @@ pub proof fn no_spread_gives_zero(patch: [Point]) {
   claim if are_finite(patch) and are_all_the_same(patch) { matrix_of(patch).trace() == 0.0 }
 
   if are_finite(patch) and are_all_the_same(patch) {
-    prove every k in 0..width { part_of(patch, patch[0], k, patch.size).is_zero() } by {
-      part_is_zero(patch, k, patch.size)
+    prove every k in 0..width { blocks_of(patch, patch[0], k, patch.size).sums.is_zero() } by {
+      blocks_are_zero(patch, k, patch.size)
     }
 
     zero_has_no_spread(sums_of(patch, patch[0]), patch.size)
@@ -46,13 +46,39 @@ proof fn zeros_add_up_to_zero(a: LaneSums, b: LaneSums) {
   claim if a.is_zero() and b.is_zero() { both(a, b).is_zero() }
 }
 
-proof fn part_is_zero(patch: [Point], k: Int, count: Int) {
+proof fn zeros_differ_by_zero(a: LaneSums, b: LaneSums) {
+  about difference(a, b)
+
+  claim if a.is_zero() and b.is_zero() { difference(a, b).is_zero() }
+}
+
+proof fn blocks_are_zero(patch: [Point], k: Int, count: Int) {
   require 0 <= k < width, 0 < count <= patch.size, are_finite(patch), are_all_the_same(patch)
   decreases count
 
-  claim part_of(patch, patch[0], k, count).is_zero()
+  spec blocks = blocks_of(patch, patch[0], k, count)
 
-  if count > width { part_is_zero(patch, k, count - width) }
+  claim blocks.sums.is_zero() and blocks.lost.is_zero()
+
+  if count <= block_size {
+    part_is_zero(patch[..count], patch[0], k, count)
+  } else {
+    part_is_zero(patch[count - block_size..count], patch[0], k, block_size)
+    blocks_are_zero(patch, k, count - block_size)
+  }
+}
+
+proof fn part_is_zero(block: [Point], origin: Point, k: Int, count: Int) {
+  require 0 <= k < width, 0 < count <= block.size, are_finite(block)
+  require every point in block {
+    point.x == origin.x and point.y == origin.y and point.z == origin.z
+  }
+
+  decreases count
+
+  claim part_of(block, origin, k, count).is_zero()
+
+  if count > width { part_is_zero(block, origin, k, count - width) }
 }
 
 proof fn zero_has_no_spread(sums: LaneSums, count: Size) {
@@ -70,7 +96,7 @@ pub proof fn bad_point_shows(patch: [Point]) {
   origin = last_origin(patch)
   if matrix_of(patch).trace().is_finite() {
     finite_trace_has_finite_sums(sums_of(patch, origin), patch.size)
-    finite_parts_have_finite_points(patch, origin, patch.size)
+    finite_blocks_have_finite_points(patch, origin, patch.size)
   }
 }
 
@@ -91,6 +117,29 @@ proof fn finite_trace_has_finite_sums(sums: LaneSums, count: Size) {
 
 proof fn finite_offset_has_finite_point(sums: LaneSums, point: Point, origin: Point) {
   claim if sums.plus(offset_of(point, origin)).is_finite() { sums.is_finite() and is_finite(point) }
+}
+
+proof fn finite_blocks_have_finite_points(patch: [Point], origin: Point, count: Int) {
+  require 0 < count <= patch.size
+  require every k in 0..width { blocks_of(patch, origin, k, count).sums.is_finite() }
+  decreases count
+
+  claim are_finite(patch[..count])
+
+  start = max(count - block_size, 0)
+  block = patch[start..count]
+  prove every k in 0..width { part_of(block, origin, k, count - start).is_finite() } by {
+    prove blocks_of(patch, origin, k, count).sums.is_finite()
+  }
+
+  finite_parts_have_finite_points(block, origin, count - start)
+  if start > 0 {
+    prove every k in 0..width { blocks_of(patch, origin, k, start).sums.is_finite() } by {
+      prove blocks_of(patch, origin, k, count).sums.is_finite()
+    }
+
+    finite_blocks_have_finite_points(patch, origin, start)
+  }
 }
 
 proof fn finite_parts_have_finite_points(patch: [Point], origin: Point, count: Int) {

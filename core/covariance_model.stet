@@ -52,18 +52,40 @@ spec fn LaneSpread.has_stray(self) -> Bool {
 spec fn sums_of(patch: [Point], origin: Point) -> LaneSums {
   require patch.size > 0
 
-  part0 = part_of(patch, origin, 0, patch.size)
-  part1 = part_of(patch, origin, 1, patch.size)
-  part2 = part_of(patch, origin, 2, patch.size)
-  part3 = part_of(patch, origin, 3, patch.size)
-  part4 = part_of(patch, origin, 4, patch.size)
-  part5 = part_of(patch, origin, 5, patch.size)
-  part6 = part_of(patch, origin, 6, patch.size)
-  part7 = part_of(patch, origin, 7, patch.size)
+  part0 = blocks_of(patch, origin, 0, patch.size).sums
+  part1 = blocks_of(patch, origin, 1, patch.size).sums
+  part2 = blocks_of(patch, origin, 2, patch.size).sums
+  part3 = blocks_of(patch, origin, 3, patch.size).sums
+  part4 = blocks_of(patch, origin, 4, patch.size).sums
+  part5 = blocks_of(patch, origin, 5, patch.size).sums
+  part6 = blocks_of(patch, origin, 6, patch.size).sums
+  part7 = blocks_of(patch, origin, 7, patch.size).sums
   both(both(both(part0, part4), both(part2, part6)), both(both(part1, part5), both(part3, part7)))
 }
 
+// The sums of some blocks, and what rounding has left out of them.
+data LaneBlocks { sums: LaneSums, lost: LaneSums }
+
 // Part `k` of the sums of a patch's first `count` points.
+spec fn blocks_of(patch: [Point], origin: Point, k: Int, count: Int) -> LaneBlocks {
+  require 0 <= k < width, 0 < count <= patch.size
+  decreases count
+
+  if count <= block_size {
+    return LaneBlocks { sums: part_of(patch[..count], origin, k, count), lost: no_sums }
+  }
+
+  block = part_of(patch[count - block_size..count], origin, k, block_size)
+  blocks_of(patch, origin, k, count - block_size).plus(block)
+}
+
+spec fn LaneBlocks.plus(self, block: LaneSums) -> LaneBlocks {
+  step = both(block, @lost)
+  next = both(@sums, step)
+  LaneBlocks { sums: next, lost: difference(step, difference(next, @sums)) }
+}
+
+// Part `k` of the sums of a block's first `count` points.
 spec fn part_of(patch: [Point], origin: Point, k: Int, count: Int) -> LaneSums {
   require 0 <= k < width, 0 < count <= patch.size
   decreases count
@@ -76,6 +98,18 @@ spec fn part_of(patch: [Point], origin: Point, k: Int, count: Int) -> LaneSums {
 }
 
 const no_offset = Point { x: 0.0, y: 0.0, z: 0.0 }
+
+const no_sums = LaneSums {
+  x: 0.0,
+  y: 0.0,
+  z: 0.0,
+  xx: 0.0,
+  yy: 0.0,
+  zz: 0.0,
+  xy: 0.0,
+  xz: 0.0,
+  yz: 0.0,
+}
 
 spec fn offset_of(point: Point, origin: Point) -> Point {
   Point { x: point.x - origin.x, y: point.y - origin.y, z: point.z - origin.z }
@@ -112,6 +146,20 @@ spec fn both(a: LaneSums, b: LaneSums) -> LaneSums {
     xy: a.xy + b.xy,
     xz: a.xz + b.xz,
     yz: a.yz + b.yz,
+  }
+}
+
+spec fn difference(a: LaneSums, b: LaneSums) -> LaneSums {
+  LaneSums {
+    x: a.x - b.x,
+    y: a.y - b.y,
+    z: a.z - b.z,
+    xx: a.xx - b.xx,
+    yy: a.yy - b.yy,
+    zz: a.zz - b.zz,
+    xy: a.xy - b.xy,
+    xz: a.xz - b.xz,
+    yz: a.yz - b.yz,
   }
 }
 
