@@ -63,6 +63,7 @@ proof fn blocks_are_zero(patch: [Point], k: Int, count: Int) {
   if count <= block_size {
     part_is_zero(patch[..count], patch[0], k, count)
   } else {
+    // The last block adds up to zero, and so do those before it, with nothing to carry.
     part_is_zero(patch[count - block_size..count], patch[0], k, block_size)
     blocks_are_zero(patch, k, count - block_size)
   }
@@ -127,19 +128,8 @@ proof fn finite_blocks_have_finite_points(patch: [Point], origin: Point, count: 
   claim are_finite(patch[..count])
 
   start = max(count - block_size, 0)
-  block = patch[start..count]
-  prove every k in 0..width { part_of(block, origin, k, count - start).is_finite() } by {
-    prove blocks_of(patch, origin, k, count).sums.is_finite()
-  }
-
-  finite_parts_have_finite_points(block, origin, count - start)
-  if start > 0 {
-    prove every k in 0..width { blocks_of(patch, origin, k, start).sums.is_finite() } by {
-      prove blocks_of(patch, origin, k, count).sums.is_finite()
-    }
-
-    finite_blocks_have_finite_points(patch, origin, start)
-  }
+  finite_parts_have_finite_points(patch[start..count], origin, count - start)
+  if start > 0 { finite_blocks_have_finite_points(patch, origin, start) }
 }
 
 proof fn finite_parts_have_finite_points(patch: [Point], origin: Point, count: Int) {
