@@ -101,3 +101,18 @@ test "an entry matters if it moves an eigenvalue by more than rounding, and not 
     }
   }
 }
+
+// A search for the slowest matrix to settle found this one. It needs ten rotations.
+test "a matrix that hasn't settled after the usual rotations is given more, and its neighbor isn't" {
+  slow = [
+    [0.44198040031768032, -0.05999768949584379, -0.53401733841683252],
+    [-0.05999768949584379, 0.77286985712162592, 0.37438903610403196],
+    [-0.53401733841683252, 0.37438903610403196, 0.78341281055403833],
+  ]
+
+  squares = [slow, awkward_matrices(1)[0]]
+  (found, cut_short) = (solve(squares), solve(squares, rotations: usual_rotations))
+  expect found[0] != cut_short[0] and found[1] == cut_short[1]
+  expect found == solve(squares, rotations: 300)
+  expect plain.agree(found[0], plain.eigenvalues(slow))
+}

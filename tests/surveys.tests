@@ -212,3 +212,14 @@ test "a large patch whose points repeat has the eigenvalues that were worked out
   wanted = [0.7 * 0.7 * 15.0 / 256.0, 0.0, 0.0]
   expect plain.agree(plain.listed(label_all([patch])[0].eigenvalues), wanted, 1e-13)
 }
+
+// The rarer its first point, the farther out a patch is measured from, until that's a stray.
+test "rounding stays small however far out a patch's first point is" (seed: u64) {
+  var rng = random.new(seed)
+  (distance, rare) = (0.5 + rng.float(), rng.between(1, 32))
+  patch =
+    List.filled_by(256, i => Point { x: if i < rare { 0.0 } else { distance }, y: 0.0, z: 0.0 })
+  share = F64(rare) / 256.0
+  wanted = [distance * distance * share * (1.0 - share), 0.0, 0.0]
+  expect plain.agree(plain.listed(label_all([patch])[0].eigenvalues), wanted, 1e-13)
+}
