@@ -2,7 +2,12 @@
 
 ## Open questions about the spec
 - How few points are "too few"? We say three or fewer, since three points always lie in a plane and
-  would pass for a wall or a ridge whatever they came from.
+  would pass for a wall or a ridge whatever they came from. Should it be more? Points drawn from a
+  solid cube are labeled rubble 17% of the time if there are 4, 82% with 8, and 98% with 12. The
+  rest are mostly called walls. A higher limit would leave small, true walls undecidable too.
+- Do copies of a point count toward that limit? We count them, so three points and a copy of one
+  are a wall, and 24 shots at just two places are a ridge. The alternative is to count only
+  distinct points, and call both of those too few.
 - Which eigenvalues does an undecidable patch get? We give three zeros.
 - The spec doesn't mention a NaN or an infinite coordinate, or a spread whose square doesn't fit in
   an F64. We report that patch as undecidable, with its own reason, and label the rest.

@@ -77,7 +77,8 @@ work those out in software, so expect them to be many times slower.
 - Any other patch is `out_of_range` exactly when its total variance, as the package works it out,
   isn't between 1e-290 and 1e290.
 - An answer is either undecidable, with zeros, or has the label that the table gives for the
-  eigenvalues beside it. Those are in order, and none is negative or NaN.
+  eigenvalues beside it. Those are in order. None is negative or NaN, but only because the last step
+  turns any such number into zero.
 
 The proofs tie each answer to a model of one patch (core/covariance_model.stet and
 core/jacobi_model.stet). The model repeats the code's arithmetic, and shares its formulas for a
@@ -90,6 +91,7 @@ standard library on trust, and that parallel work gives a plain loop's result.
   finite. They agree with a plain version (tests/plain.stet) to within 1e-13 of the largest, so read
   one that's smaller than that as zero. That's tested on patches of up to 200,000 points, whether
   they're scattered or the same few repeat.
+- That a patch with a label has an eigenvalue above zero.
 - That moving or turning a patch leaves its label alone, away from a boundary. Moving a patch rounds
   its coordinates, so the boundary is as wide as that rounding is beside the patch's size.
 
