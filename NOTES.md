@@ -1,23 +1,27 @@
 # Notes
 
 ## Open questions about the spec
-- How few points are "too few"? We say three or fewer, since three points always lie in a plane and
-  would pass for a wall or a ridge whatever they came from. Should it be more? Points drawn from a
-  solid cube are labeled rubble 17% of the time if there are 4, 82% with 8, and 98% with 12. The
-  rest are mostly called walls. A higher limit would leave small, true walls undecidable too.
-- Do copies of a point count toward that limit? We count them, so three points and a copy of one
-  are a wall, and 24 shots at just two places are a ridge. The alternative is to count only
-  distinct points, and call both of those too few.
-- Which eigenvalues does an undecidable patch get? We give three zeros.
-- The spec doesn't mention a NaN or an infinite coordinate, or a spread whose square doesn't fit in
-  an F64. We report that patch as undecidable, with its own reason, and label the rest.
+None.
 
 ## Rules that must always hold
 1. Every patch that I hand in gets one answer, in my order. If my patch sizes don't add up to my
-   points, I'm told so, and get no answers.
+   points, I'm told so, and get no answers. Otherwise, if I give stations and there are too many or
+   too few, I'm told which, and get no answers.
 2. Two large eigenvalues make a wall, one a ridge, and three rubble.
 3. The eigenvalues agree, within rounding, with a plain version that takes one matrix at a time.
-4. Moving or turning a patch leaves its label alone, unless it sits right on a boundary between
-   two labels.
-5. A patch with too few points, or no spread at all, is undecidable.
-6. A patch's answer depends on its own points alone, so a bad patch never disturbs its neighbors.
+4. Moving or turning a patch leaves its label alone. If its station goes with it, its center, plane,
+   normal and ridge axis are carried along, within rounding. Neither holds right on a boundary.
+5. A patch with too few points, or no spread at all, is undecidable. Four points are enough, and
+   copies count.
+6. A patch's whole answer depends on its own points and station alone, so a bad patch or a bad
+   station never disturbs its neighbors.
+7. Both calls give a patch exactly the same label and eigenvalues, whatever its station.
+8. A normal always points to its station's side. So a surface seen from above its plane is never a
+   ceiling, nor one seen from below a floor.
+9. Every number that I'm given is finite, and I can tell what's absent from a zero.
+
+## Other rules
+- A dip or a plunge within a millionth of a degree of level or vertical is given as it was measured.
+  Only its bearing is affected.
+- A station's side is judged from the mean of the points before that's rounded to a map coordinate.
+  That only shows if a patch is as small as the last digit of its coordinates.
