@@ -1,4 +1,5 @@
-// Labels each patch of a cave survey as wall, ridge or rubble, from the spread of its points.
+// Labels each patch of a cave survey as wall, ridge or rubble, from the spread of its points, and
+// says where it lies and which way it faces.
 
 pub module
 
@@ -6,9 +7,10 @@ must not panic
 
 import parallel
 import ./core/covariance { Patches, Totals, are_all_the_same, are_finite, covariances, matrix_of }
+import ./core/descriptions
 import ./core/jacobi { Solver, lanes }
 import ./core/labels { label_fits }
-import ./core/plan { Plan, RunSize }
+import ./core/plan { Plan, RunSize, patch_starts }
 
 pub type SizeMismatch = plan.SizeMismatch
 pub type Point = covariance.Point
@@ -16,6 +18,19 @@ pub type Label = labels.Label
 pub type Reason = labels.Reason
 pub type Eigenvalues = labels.Eigenvalues
 pub type Surface = labels.Surface
+pub type Description = descriptions.Description
+
+// There isn't exactly one station for each patch.
+pub type StationMismatch = too_few_stations | too_many_stations
+
+StationMismatch is Shown {
+  fn text(self) -> LogLine {
+    match self {
+      :too_few_stations => "there are fewer stations than patches"
+      :too_many_stations => "there are more stations than patches"
+    }
+  }
+}
 
 // A patch needs this many points. Three always lie in a plane, so even rubble would look flat.
 export const min_points = 4
@@ -60,6 +75,20 @@ export fn label_patches(points: [Point], sizes: [Size]) -> List<Surface> fails S
   })
 
   surfaces
+}
+
+// Returns what `label_patches` does for each patch, along with where it lies and which way it
+// faces. `stations` has one point for each patch: where the instrument stood, in open air. Here x
+// is east, y is north and z is up.
+export fn describe_patches(points: [Point], sizes: [Size], stations: [Point]) -> List<Description>
+    fails SizeMismatch | StationMismatch {
+  // Labeling keeps only eigenvalues, which is why it's fast, so each patch is then measured again.
+  surfaces = label_patches(points, sizes)
+  if stations.size < sizes.size { fail StationMismatch.too_few_stations }
+  if stations.size > sizes.size { fail StationMismatch.too_many_stations }
+
+  starts = patch_starts(sizes, points.size)
+  parallel.filled_by(sizes.size, i => Description.of(points[starts[i]..starts[i + 1]], surfaces[i]))
 }
 
 // The patches that one core labels at a time. Each lane has a run of them, and each step takes the

@@ -4,6 +4,7 @@
 part covariance_model, covariance_laws
 
 import masks
+import vectors { Vec3, vec3 }
 import ./jacobi { LaneMatrix, Matrices, Row, lanes, zeros }
 
 // A survey point. All three coordinates have to be in the same unit.
@@ -77,6 +78,32 @@ simd fn without_strays(points: [Point], patches: Patches, edit totals: Totals) -
   }
 
   totals.spread(patches).matrices
+}
+
+// One patch's mean, which is `origin` plus `offset`. The two are kept apart, since their sum is
+// rounded to the last digit of a map coordinate.
+pub data Moments { origin: Point, offset: Vec3<F64> }
+
+pub fn Moments.center(self) -> Point {
+  Point { x: @origin.x + @offset.x, y: @origin.y + @offset.y, z: @origin.z + @offset.z }
+}
+
+// Measures one patch as `covariances` does, in a lane of its own.
+pub simd fn Moments.of(patch: [Point]) -> Moments {
+  require patch.size > 0
+
+  (moments, is_stray) = moments_around(patch, patch[0])
+  if is_stray { moments_around(patch, moments.center()).0 } else { moments }
+}
+
+// Also returns whether the origin was a stray.
+inline fn moments_around(patch: [Point], origin: Point) -> (Moments, Bool) {
+  require patch.size > 0
+
+  var totals = Totals()
+  totals.add_up(0, patch, 0, patch.size, origin)
+  spread = totals.spread(Patches { count: 1, ends: [patch.size; lanes] })
+  (Moments { origin, offset: vec3(spread.x[0], spread.y[0], spread.z[0]) }, spread.is_stray(0))
 }
 
 // How many points are added at a time.

@@ -50,6 +50,11 @@ pub fn Plan.new(sizes: [Size], point_count: Size) -> Plan fails SizeMismatch {
   Plan { run_size, run_starts: starts, job_starts: jobs }
 }
 
+// Returns each patch's first point, and then the number of points.
+pub fn patch_starts(sizes: [Size], point_count: Size) -> List<Size> fails SizeMismatch {
+  run_starts(sizes, point_count, run_size: 1)
+}
+
 fn run_starts(sizes: [Size], point_count: Size, run_size: RunSize) -> List<Size>
     fails SizeMismatch {
   claim fails == (sizes.sum() != point_count)

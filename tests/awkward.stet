@@ -57,6 +57,25 @@ pub fn patch(kind: Kind, size: Size, edit rng: Rng) -> List<Point> {
   points
 }
 
+// Returns a station for a patch. Most are within a few times its size, in any direction. The rest
+// are on one of its points, or very far off, or aren't finite.
+pub fn station(patch: [Point], edit rng: Rng) -> Point {
+  if patch.is_empty() { return cloud(1, edit rng)[0] }
+
+  var at = patch[rng.below(patch.size)]
+  size = (at.x - patch[0].x).abs() + (at.y - patch[0].y).abs() + (at.z - patch[0].z).abs()
+  match rng.below(10) {
+    0 => {}
+    1 => shift(edit at, rng.below(3), [F64.nan(), F64.infinity(), -F64.infinity()][rng.below(3)])
+    kind => {
+      reach = if kind == 2 { 10.0.pow(308.0 * rng.float()) } else { size * rng.float() }
+      for axis in 0..3 { shift(edit at, axis, reach * rng.normal()) }
+    }
+  }
+
+  at
+}
+
 // Returns a cloud with any proportions, so that some come close to the boundaries between labels.
 pub fn cloud(size: Size, edit rng: Rng) -> List<Point> {
   (width, depth) = (rng.float(), rng.float().powi(3))

@@ -47,7 +47,7 @@ pub fn covariance(points: [Point]) -> Square {
 }
 
 // Each addition's rounding is carried into the next, so that this is right for a huge patch too.
-fn mean(values: [F64]) -> F64 {
+pub fn mean(values: [F64]) -> F64 {
   var total = 0.0, lost = 0.0
   for value in values {
     (before, step) = (total, value + lost)

@@ -1,0 +1,23 @@
+// Says where a labeled patch lies and which way it faces.
+
+import ./covariance { Moments, Point }
+import ./labels { Eigenvalues, Label, Surface }
+
+// The whole answer for one patch. What doesn't apply to it is none.
+pub data Description {
+  label: Label,
+  eigenvalues: Eigenvalues,
+  // The mean of its points, unless it's undecidable.
+  center: Point? = none,
+}
+
+// `surface` has to be this patch's label and eigenvalues.
+pub fn Description.of(patch: [Point], surface: Surface) -> Description {
+  require surface.label is :undecidable(_) or patch.size > 0
+
+  (label, eigenvalues) = (surface.label, surface.eigenvalues)
+  if label is :undecidable(_) { return Description { label, eigenvalues } }
+
+  moments = Moments.of(patch)
+  Description { label, eigenvalues, center: moments.center() }
+}
