@@ -6,6 +6,7 @@ pub module
 must not panic
 
 import parallel
+import ./core/axes
 import ./core/covariance { Patches, Totals, are_all_the_same, are_finite, covariances, matrix_of }
 import ./core/descriptions
 import ./core/jacobi { Solver, lanes }
@@ -19,6 +20,7 @@ pub type Reason = labels.Reason
 pub type Eigenvalues = labels.Eigenvalues
 pub type Surface = labels.Surface
 pub type Description = descriptions.Description
+pub type Axis = axes.Axis
 
 // There isn't exactly one station for each patch.
 pub type StationMismatch = too_few_stations | too_many_stations

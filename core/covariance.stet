@@ -80,9 +80,9 @@ simd fn without_strays(points: [Point], patches: Patches, edit totals: Totals) -
   totals.spread(patches).matrices
 }
 
-// One patch's mean, which is `origin` plus `offset`. The two are kept apart, since their sum is
-// rounded to the last digit of a map coordinate.
-pub data Moments { origin: Point, offset: Vec3<F64> }
+// One patch's mean, and the rows of its covariance matrix. The mean is `origin` plus `offset`. The
+// two are kept apart, since their sum is rounded to the last digit of a map coordinate.
+pub data Moments { origin: Point, offset: Vec3<F64>, covariance: [Vec3<F64>; 3] }
 
 pub fn Moments.center(self) -> Point {
   Point { x: @origin.x + @offset.x, y: @origin.y + @offset.y, z: @origin.z + @offset.z }
@@ -103,7 +103,14 @@ inline fn moments_around(patch: [Point], origin: Point) -> (Moments, Bool) {
   var totals = Totals()
   totals.add_up(0, patch, 0, patch.size, origin)
   spread = totals.spread(Patches { count: 1, ends: [patch.size; lanes] })
-  (Moments { origin, offset: vec3(spread.x[0], spread.y[0], spread.z[0]) }, spread.is_stray(0))
+  (offset, matrix) = (vec3(spread.x[0], spread.y[0], spread.z[0]), spread.matrices)
+  covariance = [
+    vec3(matrix.xx[0], matrix.xy[0], matrix.xz[0]),
+    vec3(matrix.xy[0], matrix.yy[0], matrix.yz[0]),
+    vec3(matrix.xz[0], matrix.yz[0], matrix.zz[0]),
+  ]
+
+  (Moments { origin, offset, covariance }, spread.is_stray(0))
 }
 
 // How many points are added at a time.

@@ -1,5 +1,6 @@
 // Says where a labeled patch lies and which way it faces.
 
+import ./axes { Axis, principal_axis }
 import ./covariance { Moments, Point }
 import ./labels { Eigenvalues, Label, Surface }
 
@@ -9,6 +10,8 @@ pub data Description {
   eigenvalues: Eigenvalues,
   // The mean of its points, unless it's undecidable.
   center: Point? = none,
+  // Its longest principal axis, if it's a ridge.
+  axis: Axis? = none,
 }
 
 // `surface` has to be this patch's label and eigenvalues.
@@ -19,5 +22,11 @@ pub fn Description.of(patch: [Point], surface: Surface) -> Description {
   if label is :undecidable(_) { return Description { label, eigenvalues } }
 
   moments = Moments.of(patch)
-  Description { label, eigenvalues, center: moments.center() }
+  var description = Description { label, eigenvalues, center: moments.center() }
+  if label is :ridge {
+    largest = eigenvalues.largest
+    description.axis = Axis.of(principal_axis(moments.covariance, largest, largest))
+  }
+
+  description
 }

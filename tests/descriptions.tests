@@ -2,6 +2,7 @@
 
 import cavesurface { Description, Point, StationMismatch, describe_patches }
 import ./plain
+import ./plain_geometry { downward }
 
 type Triple = (F64, F64, F64)
 
@@ -62,4 +63,64 @@ test "a refusal's message says which way the stations are off" {
 
 test "a survey with no patches and no stations has no descriptions" {
   expect describe_patches([], [], []).is_empty()
+}
+
+// Four points, each one step on from the last.
+fn line(step: Triple) -> List<Triple> {
+  [0.0, 1.0, 2.0, 3.0].map(n => (n * step.0, n * step.1, n * step.2))
+}
+
+// A whole angle has to be right within rounding, and any other to four places.
+fn is_angle(found: F64, wanted: F64) -> Bool {
+  found.is_near(wanted, if wanted == wanted.round() { 1e-12 } else { 5e-5 })
+}
+
+test "a ridge gets its plunge and its trend, from any station" {
+  (step, plunge, trend) = each(
+    ((3.0, 4.0, 5.0), 45.0, 216.8699),
+    ((-1.0, 1.0, 0.0), 0.0, 135.0),
+    ((0.0, 0.0, 1.0), 90.0, 0.0),
+  )
+
+  found = describe(line(step), each((0.0, 0.0, 0.0), (5.0, -7.0, 2.0), (F64.nan(), 0.0, 0.0)))
+  expect found.label == :ridge and has_center(found, (1.5 * step.0, 1.5 * step.1, 1.5 * step.2))
+  expect found.axis is some(axis) and is_angle(axis.plunge, plunge) and is_angle(axis.trend, trend)
+}
+
+// A slope, the bearing in which it goes down, and the bearing that has to be given. A ridge has two
+// bearings if it's level, and none if it's vertical.
+const bearings = [
+  (30.0, 0.0, 0.0),
+  (30.0, 0.9e-6, 0.9e-6),
+  (30.0, 90.0, 90.0),
+  (30.0, 180.0 - 0.9e-6, 180.0 - 0.9e-6),
+  (30.0, 180.0, 180.0),
+  (30.0, 270.0, 270.0),
+  (30.0, 360.0 - 1.1e-6, 360.0 - 1.1e-6),
+  (30.0, 360.0 - 0.9e-6, 0.0),
+  (0.0, 70.0, 70.0),
+  (0.0, 180.0 - 1.1e-6, 180.0 - 1.1e-6),
+  (0.0, 180.0 - 0.9e-6, 0.0),
+  (0.0, 180.0, 0.0),
+  (0.0, 250.0, 70.0),
+  (0.0, 360.0 - 1.1e-6, 180.0 - 1.1e-6),
+  (0.0, 360.0 - 0.9e-6, 0.0),
+  (0.9e-6, 250.0, 70.0),
+  (1.1e-6, 250.0, 250.0),
+  (90.0 - 1.1e-6, 250.0, 250.0),
+  (90.0 - 0.9e-6, 250.0, 0.0),
+]
+
+test "a ridge's trend follows the rules for level, vertical and nearly north" {
+  (plunge, trend, wanted) = each(bearings)
+  (down, sign) = (downward(plunge, trend), each(1.0, -1.0))
+  found = describe(line((sign * down[0], sign * down[1], sign * down[2])), (0.0, 0.0, 0.0))
+  expect found.axis is some(axis)
+    and axis.plunge.is_near(plunge, 1e-12)
+    and axis.trend.is_near(wanted, 1e-12)
+}
+
+test "a ridge along north has angles of plain zero, and not minus zero" {
+  found = describe(line((each(0.0, -0.0), each(1.0, -1.0), each(0.0, -0.0))), (0.0, 0.0, 0.0))
+  expect found.axis is some(axis) and axis.plunge.bits() == 0 and axis.trend.bits() == 0
 }

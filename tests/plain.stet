@@ -22,12 +22,18 @@ pub fn transposed(a: Square) -> Square {
   [[a[0][0], a[1][0], a[2][0]], [a[0][1], a[1][1], a[2][1]], [a[0][2], a[1][2], a[2][2]]]
 }
 
+// Returns the matrix that turns the axes p and q by `angle`.
+pub fn rotation(p: Int, q: Int, angle: F64) -> Square {
+  var turn = identity
+  (turn[p][p], turn[p][q]) = (angle.cos(), angle.sin())
+  (turn[q][p], turn[q][q]) = (-angle.sin(), angle.cos())
+  turn
+}
+
 // Returns `matrix` as it's seen after the axes p and q are turned by `angle`.
 pub fn turned(matrix: Square, p: Int, q: Int, angle: F64) -> Square {
-  var rotation = identity
-  (rotation[p][p], rotation[p][q]) = (angle.cos(), angle.sin())
-  (rotation[q][p], rotation[q][q]) = (-angle.sin(), angle.cos())
-  product(transposed(rotation), product(matrix, rotation))
+  turn = rotation(p, q, angle)
+  product(transposed(turn), product(matrix, turn))
 }
 
 // Finds the points' center in one pass, and their spread around it in a second.

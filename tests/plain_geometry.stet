@@ -2,7 +2,7 @@
 // none of the package's code.
 
 import arrays
-import cavesurface { Description, Point }
+import cavesurface { Axis, Description, Point }
 import ./plain
 
 // Says what's wrong with a patch's description, if anything. The label and the eigenvalues are
@@ -17,13 +17,71 @@ pub fn problem(found: Description, patch: [Point]) -> Text? {
   size = found.eigenvalues.largest.sqrt()
   if not is_center(center, patch, size) { return "its center is wrong" }
 
+  principal = principal_axes(plain.covariance(patch))
+  if (found.axis is not none) != (found.label == :ridge) { return "only a ridge has an axis" }
+  if found.axis is some(axis) and not is_axis(axis, principal[0]) {
+    return "its axis should be along {principal[0]}"
+  }
+
   none
 }
 
-pub fn listed(point: Point) -> [F64; 3] { [point.x, point.y, point.z] }
+pub type Vector = [F64; 3]
+
+// Returns the principal axes from longest to shortest, by keeping the product of the rotations.
+fn principal_axes(covariance: plain.Square) -> List<Vector> {
+  var a = covariance, axes = plain.identity
+  for _ in 0..8 {
+    for (p, q) in [(0, 1), (0, 2), (1, 2)] {
+      if a[p][q] != 0.0 {
+        angle = (2.0 * a[p][q] / (a[q][q] - a[p][p])).atan() / 2.0
+        (a, axes) = (plain.turned(a, p, q, angle), plain.product(axes, plain.rotation(p, q, angle)))
+      }
+    }
+  }
+
+  [0, 1, 2].sorted_by(i => -a[i][i]).map(i => plain.transposed(axes)[i])
+}
+
+// Returns the unit vector that goes down at this angle, on this bearing.
+pub fn downward(plunge: F64, bearing: F64) -> Vector {
+  (down, around) = (plunge.to_radians(), bearing.to_radians())
+  [around.sin() * down.cos(), around.cos() * down.cos(), -down.sin()]
+}
+
+fn is_axis(axis: Axis, wanted: Vector) -> Bool {
+  (is_level, is_vertical) = (axis.plunge <= 1e-6, axis.plunge >= 90.0 - 1e-6)
+  0.0 <= axis.plunge <= 90.0
+    and is_bearing(axis.trend, has_two: is_level, has_none: is_vertical)
+    and are_parallel(downward(axis.plunge, axis.trend), wanted, margin(axis.plunge, axis.trend))
+}
+
+fn is_bearing(bearing: F64, has_two: Bool, has_none: Bool) -> Bool {
+  if has_none {
+    bearing == 0.0
+  } else {
+    0.0 <= bearing < (if has_two { 180.0 } else { 360.0 }) - 1e-6
+  }
+}
+
+// How far off a direction can be once it's given as angles. The rules for a bearing can turn it by
+// a few millionths of a degree, and elsewhere there's only rounding.
+fn margin(slope: F64, bearing: F64) -> F64 {
+  if slope <= 1e-6 or slope >= 90.0 - 1e-6 or bearing == 0.0 { 3e-6.to_radians() } else { 1e-12 }
+}
+
+pub fn are_near(a: Vector, b: Vector, tolerance: F64) -> Bool {
+  [0, 1, 2].all(i => a[i].is_near(b[i], tolerance))
+}
+
+pub fn are_parallel(a: Vector, b: Vector, tolerance: F64) -> Bool {
+  are_near(a, b, tolerance) or are_near(a, [-b[0], -b[1], -b[2]], tolerance)
+}
+
+pub fn listed(point: Point) -> Vector { [point.x, point.y, point.z] }
 
 // Returns the way from the mean of the points to `to`, without rounding that mean to a coordinate.
-fn from_center(patch: [Point], to: Point) -> [F64; 3] {
+fn from_center(patch: [Point], to: Point) -> Vector {
   first = listed(patch[0])
   arrays.map([0, 1, 2], i => {
     (listed(to)[i] - first[i]) - plain.mean(patch.map(point => listed(point)[i] - first[i]))

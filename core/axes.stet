@@ -1,0 +1,52 @@
+// Finds a patch's principal axes, and says which way one points as a surveyor would. Angles are in
+// degrees, x is east, y is north and z is up.
+
+import vectors { Vec3, vec3 }
+
+// Returns a unit vector along the principal axis that has this eigenvalue. That has to be well
+// apart from the other two, or no one axis has it. A ridge's largest is, and so is the smallest of
+// a wall with a clear plane, by at least a twentieth of the largest.
+pub fn principal_axis(covariance: [Vec3<F64>; 3], eigenvalue: F64, largest: F64) -> Vec3<F64> {
+  // With the eigenvalue taken off the diagonal, every row is square to the axis. They're scaled so
+  // that their products can't overflow or vanish.
+  scale = 1.0 / largest
+  x = (covariance[0] - vec3(eigenvalue, 0.0, 0.0)).scale(scale)
+  y = (covariance[1] - vec3(0.0, eigenvalue, 0.0)).scale(scale)
+  z = (covariance[2] - vec3(0.0, 0.0, eigenvalue)).scale(scale)
+
+  // Two of the rows may be parallel, so the longest cross product is the one to trust.
+  axis = longer(longer(x.cross(y), y.cross(z)), z.cross(x))
+  length = axis.length()
+  axis.map(part => part / length)
+}
+
+fn longer(a: Vec3<F64>, b: Vec3<F64>) -> Vec3<F64> {
+  if b.length_squared() > a.length_squared() { b } else { a }
+}
+
+// An axis that's this close to level or to vertical counts as that, and a bearing that's this close
+// below the end of its range counts as 0.
+const tolerance = 1e-6
+
+// How steep an axis is, from 0 (level) to 90, and the bearing in which it goes down.
+pub data Axis { plunge: F64, trend: F64 }
+
+// `along` is a unit vector, and may point either way.
+pub fn Axis.of(along: Vec3<F64>) -> Axis {
+  down = if along.z > 0.0 { -along } else { along }
+  plunge = down.z.abs().atan2(down.xy().length()).to_degrees()
+  trend = if plunge >= 90.0 - tolerance {
+    0.0
+  } else {
+    bearing(down, if plunge <= tolerance { 180.0 } else { 360.0 })
+  }
+
+  Axis { plunge, trend }
+}
+
+// Returns the angle clockwise from north, from 0 up to `limit`. That's 360, or 180 if the opposite
+// bearing is just as right.
+fn bearing(toward: Vec3<F64>, limit: F64) -> F64 {
+  angle = toward.x.atan2(toward.y).to_degrees().floor_mod(limit)
+  if 0.0 < angle < limit - tolerance { angle } else { 0.0 }  // That's never minus zero.
+}
