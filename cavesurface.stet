@@ -21,6 +21,7 @@ pub type Eigenvalues = labels.Eigenvalues
 pub type Surface = labels.Surface
 pub type Description = descriptions.Description
 pub type Axis = axes.Axis
+pub type Plane = descriptions.Plane
 
 // There isn't exactly one station for each patch.
 pub type StationMismatch = too_few_stations | too_many_stations

@@ -24,7 +24,7 @@ fn longer(a: Vec3<F64>, b: Vec3<F64>) -> Vec3<F64> {
   if b.length_squared() > a.length_squared() { b } else { a }
 }
 
-// An axis that's this close to level or to vertical counts as that, and a bearing that's this close
+// A slope that's this close to level or to vertical counts as that, and a bearing that's this close
 // below the end of its range counts as 0.
 const tolerance = 1e-6
 
@@ -35,14 +35,24 @@ pub data Axis { plunge: F64, trend: F64 }
 pub fn Axis.of(along: Vec3<F64>) -> Axis {
   down = if along.z > 0.0 { -along } else { along }
   plunge = down.z.abs().atan2(down.xy().length()).to_degrees()
-  trend = if plunge >= 90.0 - tolerance {
-    0.0
-  } else {
-    bearing(down, if plunge <= tolerance { 180.0 } else { 360.0 })
-  }
+  if is_vertical(plunge) { return Axis { plunge, trend: 0.0 } }
 
-  Axis { plunge, trend }
+  Axis { plunge, trend: bearing(down, if is_level(plunge) { 180.0 } else { 360.0 }) }
 }
+
+// Returns the dip and the dip direction of the plane that's square to this unit vector.
+pub fn dip_of(pole: Vec3<F64>) -> (F64, F64) {
+  // The pole that points up leans toward the steepest way down.
+  up = if pole.z < 0.0 { -pole } else { pole }
+  dip = up.xy().length().atan2(up.z.abs()).to_degrees()
+  if is_level(dip) { return (dip, 0.0) }
+
+  (dip, bearing(up, if is_vertical(dip) { 180.0 } else { 360.0 }))
+}
+
+fn is_level(slope: F64) -> Bool { slope <= tolerance }
+
+fn is_vertical(slope: F64) -> Bool { slope >= 90.0 - tolerance }
 
 // Returns the angle clockwise from north, from 0 up to `limit`. That's 360, or 180 if the opposite
 // bearing is just as right.

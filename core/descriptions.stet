@@ -1,6 +1,6 @@
 // Says where a labeled patch lies and which way it faces.
 
-import ./axes { Axis, principal_axis }
+import ./axes { Axis, dip_of, principal_axis }
 import ./covariance { Moments, Point }
 import ./labels { Eigenvalues, Label, Surface }
 
@@ -12,6 +12,16 @@ pub data Description {
   center: Point? = none,
   // Its longest principal axis, if it's a ridge.
   axis: Axis? = none,
+  // Its plane, if it's a wall that has a clear one.
+  plane: Plane? = none,
+}
+
+// A wall's plane goes through its center, square to its shortest principal axis.
+pub data Plane {
+  // How steep it is, in degrees from 0 (level) to 90.
+  dip: F64,
+  // The bearing of the steepest way down.
+  dip_direction: F64,
 }
 
 // `surface` has to be this patch's label and eigenvalues.
@@ -23,10 +33,15 @@ pub fn Description.of(patch: [Point], surface: Surface) -> Description {
 
   moments = Moments.of(patch)
   var description = Description { label, eigenvalues, center: moments.center() }
+  (largest, smallest) = (eigenvalues.largest, eigenvalues.smallest)
   if label is :ridge {
-    largest = eigenvalues.largest
     description.axis = Axis.of(principal_axis(moments.covariance, largest, largest))
+  } else if label is :wall and has_clear_plane(eigenvalues) {
+    (dip, dip_direction) = dip_of(principal_axis(moments.covariance, smallest, largest))
+    description.plane = Plane { dip, dip_direction }
   }
 
   description
 }
+
+fn has_clear_plane(values: Eigenvalues) -> Bool { 2.0 * values.smallest <= values.middle }

@@ -85,10 +85,11 @@ test "a ridge gets its plunge and its trend, from any station" {
   found = describe(line(step), each((0.0, 0.0, 0.0), (5.0, -7.0, 2.0), (F64.nan(), 0.0, 0.0)))
   expect found.label == :ridge and has_center(found, (1.5 * step.0, 1.5 * step.1, 1.5 * step.2))
   expect found.axis is some(axis) and is_angle(axis.plunge, plunge) and is_angle(axis.trend, trend)
+  expect found.plane is none
 }
 
-// A slope, the bearing in which it goes down, and the bearing that has to be given. A ridge has two
-// bearings if it's level, and none if it's vertical.
+// A ridge's plunge, the bearing in which it goes down, and the bearing that has to be given. It has
+// two bearings if it's level, and none if it's vertical. For a wall, it's the other way around.
 const bearings = [
   (30.0, 0.0, 0.0),
   (30.0, 0.9e-6, 0.9e-6),
@@ -123,4 +124,58 @@ test "a ridge's trend follows the rules for level, vertical and nearly north" {
 test "a ridge along north has angles of plain zero, and not minus zero" {
   found = describe(line((each(0.0, -0.0), each(1.0, -1.0), each(0.0, -0.0))), (0.0, 0.0, 0.0))
   expect found.axis is some(axis) and axis.plunge.bits() == 0 and axis.trend.bits() == 0
+}
+
+const slope: List<Triple> = [(0.0, 0.0, 3.0), (0.0, 5.0, 3.0), (4.0, 0.0, 0.0), (4.0, 5.0, 0.0)]
+const face: List<Triple> = [(0.0, 0.0, 0.0), (5.0, 0.0, 0.0), (0.0, 3.0, 4.0), (5.0, 3.0, 4.0)]
+const upright: List<Triple> = [(0.0, 0.0, 0.0), (0.0, 2.0, 0.0), (0.0, 0.0, 2.0), (0.0, 2.0, 2.0)]
+
+// The six points at these distances along each axis.
+fn star(x: F64, y: F64, z: F64) -> List<Triple> {
+  [1.0, -1.0].flat_map(s => [(s * x, 0.0, 0.0), (0.0, s * y, 0.0), (0.0, 0.0, s * z)])
+}
+
+// A rectangle with a corner at the origin, which has this dip and this dip direction.
+fn rectangle(dip: F64, direction: F64) -> List<Triple> {
+  (down, level) = (downward(dip, direction), downward(0.0, direction + 90.0))
+  [(0.0, 0.0), (2.0, 0.0), (0.0, 3.0), (2.0, 3.0)].map(((a, b)) => {
+    (a * down[0] + b * level[0], a * down[1] + b * level[1], a * down[2] + b * level[2])
+  })
+}
+
+test "a wall gets its center, its dip and its dip direction, from any station" {
+  (patch, center, dip, direction) = each(
+    (square, (1.0, 1.0, 0.0), 0.0, 0.0),
+    (slope, (2.0, 2.5, 1.5), 36.8699, 90.0),
+    (face, (2.5, 1.5, 2.0), 53.1301, 180.0),
+    (upright, (0.0, 1.0, 1.0), 90.0, 90.0),
+    (star(10.0, 4.0, 2.0), (0.0, 0.0, 0.0), 0.0, 0.0),
+  )
+
+  found = describe(patch, each((2.0, 2.5, 5.0), (2.0, 2.5, -5.0), (F64.nan(), 0.0, 0.0)))
+  expect found.label == :wall and has_center(found, center) and found.axis is none
+  expect found.plane is some(plane)
+    and is_angle(plane.dip, dip)
+    and is_angle(plane.dip_direction, direction)
+}
+
+test "a wall with no clear plane gets only its center" {
+  found = describe(star(10.0, 4.0, 3.0), (0.0, 0.0, 9.0))
+  expect found.label == :wall and has_center(found, (0.0, 0.0, 0.0)) and has_only_a_center(found)
+  expect plain.agree(plain.listed(found.eigenvalues), [100.0 / 3.0, 16.0 / 3.0, 3.0])
+}
+
+test "a smallest eigenvalue of exactly half the middle one still makes a clear plane" {
+  (height, is_clear) = each((1.0, true), (1.0 + 1e-12, false))
+  found = describe(star(4.0, 1.0, height) + [(0.0, 1.0, 0.0), (0.0, -1.0, 0.0)], (0.0, 0.0, 9.0))
+  expect found.label == :wall and (found.plane is not none) == is_clear
+}
+
+// A wall that's nearly level leans very little, so rounding turns its bearing much further.
+test "a wall's dip direction follows the rules for level, vertical and nearly north" {
+  (plunge, direction, wanted) = each(bearings)
+  dip = 90.0 - plunge
+  expect describe(rectangle(dip, direction), (0.0, 0.0, 0.0)).plane is some(plane)
+    and plane.dip.is_near(dip, 1e-12)
+    and plane.dip_direction.is_near(wanted, if 1e-6 < dip < 1.0 { 1e-6 } else { 1e-12 })
 }

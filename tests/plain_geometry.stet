@@ -2,7 +2,7 @@
 // none of the package's code.
 
 import arrays
-import cavesurface { Axis, Description, Point }
+import cavesurface { Axis, Description, Plane, Point }
 import ./plain
 
 // Says what's wrong with a patch's description, if anything. The label and the eigenvalues are
@@ -22,6 +22,12 @@ pub fn problem(found: Description, patch: [Point]) -> Text? {
   if found.axis is some(axis) and not is_axis(axis, principal[0]) {
     return "its axis should be along {principal[0]}"
   }
+
+  values = found.eigenvalues
+  is_clear = found.label == :wall and not values.smallest > values.middle / 2.0
+  if (found.plane is not none) != is_clear { return "only a clear wall has a plane" }
+  plane = try found.plane
+  if not is_plane(plane, principal[2]) { return "its plane should be square to {principal[2]}" }
 
   none
 }
@@ -54,6 +60,16 @@ fn is_axis(axis: Axis, wanted: Vector) -> Bool {
   0.0 <= axis.plunge <= 90.0
     and is_bearing(axis.trend, has_two: is_level, has_none: is_vertical)
     and are_parallel(downward(axis.plunge, axis.trend), wanted, margin(axis.plunge, axis.trend))
+}
+
+// Returns the unit vector that's square to a plane with these angles, and doesn't point down.
+pub fn pole(dip: F64, dip_direction: F64) -> Vector { downward(dip - 90.0, dip_direction) }
+
+fn is_plane(plane: Plane, shortest: Vector) -> Bool {
+  (dip, direction) = (plane.dip, plane.dip_direction)
+  0.0 <= dip <= 90.0
+    and is_bearing(direction, has_two: dip >= 90.0 - 1e-6, has_none: dip <= 1e-6)
+    and are_parallel(pole(dip, direction), shortest, margin(dip, direction))
 }
 
 fn is_bearing(bearing: F64, has_two: Bool, has_none: Bool) -> Bool {
