@@ -22,6 +22,8 @@ pub type Surface = labels.Surface
 pub type Description = descriptions.Description
 pub type Axis = axes.Axis
 pub type Plane = descriptions.Plane
+pub type PlaneName = descriptions.PlaneName
+pub type Direction = descriptions.Direction
 
 // There isn't exactly one station for each patch.
 pub type StationMismatch = too_few_stations | too_many_stations
@@ -91,7 +93,9 @@ export fn describe_patches(points: [Point], sizes: [Size], stations: [Point]) ->
   if stations.size > sizes.size { fail StationMismatch.too_many_stations }
 
   starts = patch_starts(sizes, points.size)
-  parallel.filled_by(sizes.size, i => Description.of(points[starts[i]..starts[i + 1]], surfaces[i]))
+  parallel.filled_by(sizes.size, i => {
+    Description.of(points[starts[i]..starts[i + 1]], surfaces[i], stations[i])
+  })
 }
 
 // The patches that one core labels at a time. Each lane has a run of them, and each step takes the

@@ -13,7 +13,7 @@ fn check(patches: [List<Point>], stations: [Point]) {
   (found, labeled) = (describe_patches(points, sizes, stations), label_patches(points, sizes))
   expect found.size == patches.size
   for i, patch in patches {
-    expect plain_geometry.problem(found[i], patch) == none
+    expect plain_geometry.problem(found[i], patch, stations[i]) == none
     expect Surface { label: found[i].label, eigenvalues: found[i].eigenvalues } == labeled[i]
     expect found[i] == describe_patches(patch, [patch.size], [stations[i]])[0]
   }

@@ -1,6 +1,6 @@
 // Tests `describe_patches` on patches whose answers were worked out by hand.
 
-import cavesurface { Description, Point, StationMismatch, describe_patches }
+import cavesurface { Description, PlaneName, Point, StationMismatch, describe_patches }
 import ./plain
 import ./plain_geometry { downward }
 
@@ -41,6 +41,7 @@ test "rubble gets only a center, and an undecidable patch gets none" {
   expect found[0].label == :rubble and has_center(found[0], (1.0, 1.0, 1.0))
   expect has_only_a_center(found[0])
   expect found[1].label == :undecidable(:too_few_points) and found[1].center is none
+  expect faces(found[2], :floor, (0.0, 0.0, 1.0))
   expect found[2] == describe(square, (1.0, 1.0, 2.0))
 }
 
@@ -178,4 +179,120 @@ test "a wall's dip direction follows the rules for level, vertical and nearly no
   expect describe(rectangle(dip, direction), (0.0, 0.0, 0.0)).plane is some(plane)
     and plane.dip.is_near(dip, 1e-12)
     and plane.dip_direction.is_near(wanted, if 1e-6 < dip < 1.0 { 1e-6 } else { 1e-12 })
+}
+
+fn faces(found: Description, name: PlaneName, wanted: Triple) -> Bool {
+  found.plane is some(plane)
+    and plane.name == name
+    and plane.normal is some(normal)
+    and is_near((normal.x, normal.y, normal.z), wanted)
+}
+
+fn has_no_normal(found: Description, name: PlaneName) -> Bool {
+  found.plane is some(plane) and plane.name == name and plane.normal is none
+}
+
+fn moved(patch: [Triple], by: Triple) -> List<Triple> {
+  patch.map(((x, y, z)) => (x + by.0, y + by.1, z + by.2))
+}
+
+test "a level wall is a floor from above and a ceiling from below" {
+  for station in [(1.0, 1.0, 2.0), (30.0, 1.0, 1.0), (1.0, 1.0, 0.04)] {
+    expect faces(describe(square, station), :floor, (0.0, 0.0, 1.0))
+  }
+
+  expect faces(describe(square, (1.0, 1.0, -2.0)), :ceiling, (0.0, 0.0, -1.0))
+  expect faces(describe(star(10.0, 4.0, 2.0), (0.0, 0.0, 9.0)), :floor, (0.0, 0.0, 1.0))
+}
+
+test "a station that's too near the plane, or isn't finite, gives no normal" {
+  bad = each(F64.nan(), F64.infinity(), -F64.infinity())
+  near = [(32.0, 1.0, 1.0), (1.0, 1.0, 0.03), (1.0, 1.0, -0.03), (1.0, 1.0, 0.0)]
+  for station in near[..] + [(bad, 1.0, 2.0), (1.0, bad, 2.0), (1.0, 1.0, bad)] {
+    expect has_no_normal(describe(square, station), :floor_or_ceiling)
+  }
+}
+
+test "a station that's exactly a thirtieth of the patch's size away isn't too near" {
+  wide = square.map(((x, y, z)) => (30.0 * x, 30.0 * y, z))
+  expect faces(describe(wide, (30.0, 30.0, 1.0)), :floor, (0.0, 0.0, 1.0))
+  expect has_no_normal(describe(wide, (30.0, 30.0, 1.0.nextafter(0.0))), :floor_or_ceiling)
+}
+
+test "a slope is a floor or a ceiling, and moving it changes only its center" {
+  (height, name, normal) =
+    each((5.0, PlaneName.floor, (0.6, 0.0, 0.8)), (-5.0, PlaneName.ceiling, (-0.6, 0.0, -0.8)))
+
+  found = describe(slope, (2.0, 2.5, height))
+  expect faces(found, name, normal)
+
+  far = describe(
+    moved(slope, (412_345.0, 5_123_456.0, 830.0)),
+    (412_347.0, 5_123_458.5, 830.0 + height),
+  )
+  expect far == Description { ..found, center: point((412_347.0, 5_123_458.5, 831.5)) }
+}
+
+test "a steep wall is a side, with or without a normal" {
+  expect faces(describe(face, (2.5, -5.0, 2.0)), :side, (0.0, -0.8, 0.6))
+  expect faces(describe(face, (2.5, 9.0, 2.0)), :side, (0.0, 0.8, -0.6))
+  expect has_no_normal(describe(face, (F64.nan(), 0.0, 0.0)), :side)
+  expect faces(describe(upright, (-3.0, 1.0, 1.0)), :side, (-1.0, 0.0, 0.0))
+}
+
+test "a wall becomes a side at a dip of 45" {
+  (dip, name) = each((45.0 - 1e-9, PlaneName.floor), (45.0 + 1e-9, PlaneName.side))
+  found = describe(rectangle(dip, each(0.0, 100.0, 225.0)), (0.0, 0.0, 9.0))
+  expect found.plane?.name == name
+}
+
+test "a ramp that rises one in one is a side" {
+  (run, width, way) = (F64(each(3..8)), F64(each(4..9)), each(1.0, -1.0))
+  ramp: List<Triple> = [
+    (0.0, 0.0, 0.0),
+    (0.0, width, 0.0),
+    (way * run, 0.0, run),
+    (way * run, width, run),
+  ]
+  for patch in [ramp, ramp.map(((x, y, z)) => (y, x, z))] {
+    expect describe(patch, (0.0, 0.0, 9.0)).plane is some(plane)
+      and plane.name == :side
+      and plane.dip == 45.0
+  }
+}
+
+test "a normal has plain zeros, and not minus zeros" {
+  found = describe(square, (1.0, 1.0, each(2.0, -2.0)))
+  expect found.plane?.normal is some(normal) and normal.x.bits() == 0 and normal.y.bits() == 0
+}
+
+test "a station's side is told at any scale, and however far off it is" {
+  size = each(1e-144, 1.0, 1e144)
+  patch = square.map(((x, y, z)) => (size * x, size * y, z))
+  far = each(2.0 * size, 1e160, F64.max_value())
+  expect faces(describe(patch, (far, -far, far)), :floor, (0.0, 0.0, 1.0))
+  expect faces(describe(patch, (far, far, -far)), :ceiling, (0.0, 0.0, -1.0))
+  expect has_no_normal(describe(patch, (far, far, far / 100.0)), :floor_or_ceiling)
+}
+
+test "a patch and its station can be at opposite ends of an F64's range" {
+  end = F64.max_value()
+  found = describe(moved(square, (0.0, 0.0, -end)), (end, -end, end))
+  expect has_center(found, (1.0, 1.0, -end)) and faces(found, :floor, (0.0, 0.0, 1.0))
+}
+
+// Only whole numbers fit at 2^52, so the center is rounded to a place that's off the plane.
+test "a patch as small as the last digit of its coordinates still faces its station" {
+  tiny = [(0.0, 0.0, 0.0), (0.0, 2.0, 0.0), (3.0, 0.0, 1.0), (3.0, 2.0, 1.0)]
+  far = 2.0.powi(52)
+  (x, z) = (F64(each(0..4)), F64(each(0..2)))
+  found = describe(moved(tiny, (far, far, far)), (far + x, far + 1.0, far + z))
+  expect found.plane is not none and found.plane == describe(tiny, (x, 1.0, z)).plane
+}
+
+test "any points that lie exactly on a ramp of one in one make a side" (places: List<(i8, i8)>) {
+  ramp = places.map(
+    ((a, b)) => (F64(3 * Int(a) - 4 * Int(b)), F64(4 * Int(a) + 3 * Int(b)), 5.0 * F64(a))
+  )
+  if describe(ramp, (0.0, 0.0, 9.0)).plane is some(plane) { expect plane.name == :side }
 }

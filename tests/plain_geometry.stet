@@ -2,12 +2,12 @@
 // none of the package's code.
 
 import arrays
-import cavesurface { Axis, Description, Plane, Point }
+import cavesurface { Axis, Description, Plane, PlaneName, Point }
 import ./plain
 
 // Says what's wrong with a patch's description, if anything. The label and the eigenvalues are
 // taken as given, since they're checked elsewhere.
-pub fn problem(found: Description, patch: [Point]) -> Text? {
+pub fn problem(found: Description, patch: [Point], station: Point) -> Text? {
   if found.label is :undecidable(_) {
     is_bare = found == Description { label: found.label, eigenvalues: found.eigenvalues }
     return if is_bare { none } else { "it's undecidable, and should have nothing more" }
@@ -28,8 +28,50 @@ pub fn problem(found: Description, patch: [Point]) -> Text? {
   if (found.plane is not none) != is_clear { return "only a clear wall has a plane" }
   plane = try found.plane
   if not is_plane(plane, principal[2]) { return "its plane should be square to {principal[2]}" }
+  if plane.name != name_of(plane) { return "it should be named {name_of(plane)}" }
 
-  none
+  // A station that's within rounding of being too near may have a normal or not.
+  clearance = clearance_of(station, patch, principal[2], size)
+  normal = plane.normal else {
+    return if clearance.abs() < 1.0 / 30.0 + 1e-12 { none } else { "it should have a normal" }
+  }
+
+  if clearance.abs() < 1.0 / 30.0 - 1e-12 { return "it should have no normal" }
+  wanted = arrays.map(principal[2], part => part * clearance.sign())
+  if are_near([normal.x, normal.y, normal.z], wanted, 1e-12) {
+    none
+  } else {
+    "its normal should be {wanted}"
+  }
+}
+
+fn name_of(plane: Plane) -> PlaneName {
+  match plane.normal {
+    _ if plane.dip >= 45.0 => :side
+    some(normal) if normal.z > 0.0 => :floor
+    some(normal) if normal.z < 0.0 => :ceiling
+    else => :floor_or_ceiling
+  }
+}
+
+// Returns how far the station is from the plane, in the direction of `square`, as a share of the
+// larger of its distance from the center and the patch's size. It's 0 if the station isn't finite.
+fn clearance_of(station: Point, patch: [Point], square: Vector, size: F64) -> F64 {
+  if listed(station).any(value => not value.is_finite()) { return 0.0 }
+
+  // A station that's too far off for an F64 to hold the distance is brought nearer, with its patch.
+  if from_center(patch, station).any(part => not part.is_finite()) {
+    return clearance_of(halved(station), patch.map(point => halved(point)), square, size / 2.0)
+  }
+
+  way = from_center(patch, station)
+  unit = way[0].abs() / 4.0 + way[1].abs() / 4.0 + way[2].abs() / 4.0 + size
+  (x, y, z) = (way[0] / unit, way[1] / unit, way[2] / unit)
+  (x * square[0] + y * square[1] + z * square[2]) / max((x * x + y * y + z * z).sqrt(), size / unit)
+}
+
+fn halved(point: Point) -> Point {
+  Point { x: point.x / 2.0, y: point.y / 2.0, z: point.z / 2.0 }
 }
 
 pub type Vector = [F64; 3]
