@@ -1,9 +1,10 @@
 // Tests `describe_patches` on generated surveys.
 
-import cavesurface { Point, Surface, describe_patches, label_patches }
+import cavesurface { Description, Point, Surface, describe_patches, label_patches }
 import random
+import /examples/made_up { Placement }
 import ./awkward
-import ./plain_geometry
+import ./plain_geometry { Vector, are_near, are_parallel, downward, listed, pole }
 
 // Each patch has to have the plain version's answer, the other call's label and eigenvalues, and
 // the answer that it has alone.
@@ -33,4 +34,77 @@ test "a large patch of any kind is described rightly" (kind: awkward.Kind, seed:
 
 test "whatever the coordinates, a patch is described rightly" (sights: List<(List<Point>, Point)>) {
   check(sights.map(sight => sight.0), sights.map(sight => sight.1))
+}
+
+fn describe(patch: [Point], station: Point) -> Description {
+  describe_patches(patch, [patch.size], [station])[0]
+}
+
+// Returns which way a direction points once it's been placed.
+fn turned(way: Vector, placement: Placement) -> Vector {
+  from = placement.apply(Point { x: 0.0, y: 0.0, z: 0.0 })
+  to = placement.apply(Point { x: 1e9 * way[0], y: 1e9 * way[1], z: 1e9 * way[2] })
+  [(to.x - from.x) / 1e9, (to.y - from.y) / 1e9, (to.z - from.z) / 1e9]
+}
+
+// Whether the patch is within a millionth of a boundary between two labels, of having no clear
+// plane, or of its station being too near.
+fn is_on_a_boundary(found: Description, patch: [Point], station: Point) -> Bool {
+  values = found.eigenvalues
+  [values.middle, values.smallest].any(value => (value / values.largest).is_near(0.1, 1e-6))
+    or (values.smallest / values.middle).is_near(0.5, 1e-6)
+    or found.plane is some(plane)
+      and plain_geometry.clearance_of(
+        station,
+        patch,
+        pole(plane.dip, plane.dip_direction),
+        values.largest.sqrt(),
+      )
+        .abs()
+        .is_near(1.0 / 30.0, 1e-6)
+}
+
+// Moving a point to coordinates in the millions rounds it by about 1e-9, hence the margins.
+test "moving and turning a patch with its station carries its whole answer along" (seed: u64) {
+  var rng = random.new(seed)
+  for _ in 0..20 {
+    (patch, station) = (awkward.cloud(rng.between(4, 60), edit rng), awkward.cloud(1, edit rng)[0])
+    placement = Placement.random(edit rng)
+    before = describe(patch, station)
+    after = describe(patch.map(point => placement.apply(point)), placement.apply(station))
+    expect before.center is some(a)
+      and after.center is some(b)
+      and are_near(listed(placement.apply(a)), listed(b), 1e-8)
+    if is_on_a_boundary(before, patch, station) { continue }
+
+    expect (before.axis is none) == (after.axis is none)
+    if before.axis is some(a) and after.axis is some(b) {
+      carried = turned(downward(a.plunge, a.trend), placement)
+      expect are_parallel(carried, downward(b.plunge, b.trend), 1e-6)
+    }
+
+    expect (before.plane is none) == (after.plane is none)
+    if before.plane is some(a) and after.plane is some(b) {
+      carried = turned(pole(a.dip, a.dip_direction), placement)
+      expect are_parallel(carried, pole(b.dip, b.dip_direction), 1e-6)
+      expect (a.normal is none) == (b.normal is none)
+      if a.normal is some(m) and b.normal is some(n) {
+        expect are_near(turned([m.x, m.y, m.z], placement), [n.x, n.y, n.z], 1e-6)
+      }
+    }
+  }
+}
+
+// The ground's height is known everywhere, so this needs no axes and no normals.
+test "ground that's seen from above is never a ceiling, nor from below a floor" (seed: u64) {
+  var rng = random.new(seed)
+  for _ in 0..20 {
+    (east, north) = (rng.normal(), rng.normal())
+    patch = awkward.cloud(rng.between(4, 60), edit rng)
+      .map(p => { Point { ..p, z: east * p.x + north * p.y } })
+
+    station = Point { x: 5.0 * rng.normal(), y: 5.0 * rng.normal(), z: 5.0 * rng.normal() }
+    is_above = station.z > east * station.x + north * station.y
+    expect describe(patch, station).plane?.name != if is_above { :ceiling } else { :floor }
+  }
 }

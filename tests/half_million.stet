@@ -1,12 +1,13 @@
-// Labels made-up surveys of up to half a million patches, each in one call, and checks every
-// answer. It's run by test/half_million.sh.
+// Labels and describes made-up surveys of up to half a million patches, each in one call, and
+// checks every answer. It's run by test/half_million.sh.
 
-import cavesurface { Label, Point, label_patches }
+import cavesurface { Label, Point, Surface, describe_patches, label_patches }
 import parallel
 import random
 import /examples/made_up { Survey }
 import ./awkward { Kind }
 import ./plain
+import ./plain_geometry
 
 const patch_count = 500_000
 
@@ -27,13 +28,15 @@ fn main() {
 }
 
 fn check(survey: Survey) {
-  var starts = List<Size>(), start: Size = 0
+  var starts = List<Size>(), start: Size = 0, stations = List<Point>(), rng = random.new(6)
   for size in survey.sizes {
     starts.push(start)
+    stations.push(awkward.station(survey.points[start..start + size], edit rng))
     start += size
   }
 
   surfaces = label_patches(survey.points, survey.sizes)
+  descriptions = describe_patches(survey.points, survey.sizes, stations)
   parallel.each_index(survey.sizes.size, i => {
     patch = survey.points[starts[i]..starts[i] + survey.sizes[i]]
     found = surfaces[i]
@@ -50,6 +53,19 @@ fn check(survey: Survey) {
     label: Label = if reason is some(why) { :undecidable(why) } else { plain.label(wanted) }
     if found.label != label {
       fail WrongAnswer { patch: i, problem: "it should be {label}" }
+    }
+
+    described = descriptions[i]
+    if (Surface { label: described.label, eigenvalues: described.eigenvalues }) != found {
+      fail WrongAnswer { patch: i, problem: "the two calls disagree" }
+    }
+
+    if described != describe_patches(patch, [patch.size], [stations[i]])[0] {
+      fail WrongAnswer { patch: i, problem: "it has another description when it's alone" }
+    }
+
+    if plain_geometry.problem(described, patch, stations[i]) is some(problem) {
+      fail WrongAnswer { patch: i, problem }
     }
   })
 

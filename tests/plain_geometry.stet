@@ -56,7 +56,7 @@ fn name_of(plane: Plane) -> PlaneName {
 
 // Returns how far the station is from the plane, in the direction of `square`, as a share of the
 // larger of its distance from the center and the patch's size. It's 0 if the station isn't finite.
-fn clearance_of(station: Point, patch: [Point], square: Vector, size: F64) -> F64 {
+pub fn clearance_of(station: Point, patch: [Point], square: Vector, size: F64) -> F64 {
   if listed(station).any(value => not value.is_finite()) { return 0.0 }
 
   // A station that's too far off for an F64 to hold the distance is brought nearer, with its patch.
