@@ -87,6 +87,29 @@ export fn label_patches(points: [Point], sizes: [Size]) -> List<Surface> fails S
 // is east, y is north and z is up.
 export fn describe_patches(points: [Point], sizes: [Size], stations: [Point]) -> List<Description>
     fails SizeMismatch | StationMismatch {
+  // Sizes are refused first, then stations, and otherwise each patch gets one answer.
+  spec do_sizes_fit = sizes.sum() == points.size
+
+  claim fails == (not do_sizes_fit or stations.size != sizes.size)
+  claim (fails :points_missing) == (sizes.sum() > points.size)
+  claim (fails :points_left_over) == (sizes.sum() < points.size)
+  claim (fails :too_few_stations) == (do_sizes_fit and stations.size < sizes.size)
+  claim (fails :too_many_stations) == (do_sizes_fit and stations.size > sizes.size)
+  claim if succeeds { result.size == sizes.size }
+  claim if succeeds {
+    every i in 0..sizes.size { result[i].fits(stations[i]) }
+  }
+
+  // Each answer comes from its own patch's points and station and nothing else, to the last bit.
+  claim if succeeds {
+    every i in 0..sizes.size {
+      patch = patch_at(points, sizes, i)
+      identical(result[i], Description.of(patch, answer_for(patch), stations[i]))
+    }
+  }
+
+  claim terminates
+
   // Labeling keeps only eigenvalues, which is why it's fast, so each patch is then measured again.
   surfaces = label_patches(points, sizes)
   if stations.size < sizes.size { fail StationMismatch.too_few_stations }

@@ -1,6 +1,6 @@
 // Rules that compare one call of the package with another.
 
-import ./cavesurface { Point, label_patches }
+import ./cavesurface { Point, describe_patches, label_patches }
 
 // A patch gets the same answer, to the last bit, in any survey as it does alone.
 pub proof fn neighbors_are_ignored(points: [Point], sizes: [Size], i: Size) {
@@ -9,4 +9,31 @@ pub proof fn neighbors_are_ignored(points: [Point], sizes: [Size], i: Size) {
   spec patch = points[sizes[..i].sum()..sizes[..i + 1].sum()]
 
   claim identical(label_patches(points, sizes)[i], label_patches(patch, [sizes[i]])[0])
+}
+
+// Both calls give a patch the same label and eigenvalues, to the last bit, whatever the stations.
+pub proof fn both_calls_agree(points: [Point], sizes: [Size], stations: [Point], i: Size) {
+  require i < sizes.size, sizes.sum() == points.size, stations.size == sizes.size
+
+  spec described = describe_patches(points, sizes, stations)[i]
+  spec labeled = label_patches(points, sizes)[i]
+
+  claim described.label == labeled.label and identical(described.eigenvalues, labeled.eigenvalues)
+}
+
+// A patch gets the same description, to the last bit, in any survey as it does alone.
+pub proof fn other_patches_and_stations_are_ignored(
+  points: [Point],
+  sizes: [Size],
+  stations: [Point],
+  i: Size,
+) {
+  require i < sizes.size, sizes.sum() == points.size, stations.size == sizes.size
+
+  spec patch = points[sizes[..i].sum()..sizes[..i + 1].sum()]
+
+  claim identical(
+    describe_patches(points, sizes, stations)[i],
+    describe_patches(patch, [sizes[i]], [stations[i]])[0],
+  )
 }

@@ -45,6 +45,9 @@ const nearness_ratio = 30.0
 pub fn Description.of(patch: [Point], surface: Surface, station: Point) -> Description {
   require surface.label is :undecidable(_) or patch.size > 0
 
+  claim result.label == surface.label and identical(result.eigenvalues, surface.eigenvalues)
+  claim result.fits(station)
+
   (label, eigenvalues) = (surface.label, surface.eigenvalues)
   if label is :undecidable(_) { return Description { label, eigenvalues } }
 
@@ -61,7 +64,7 @@ pub fn Description.of(patch: [Point], surface: Surface, station: Point) -> Descr
   description
 }
 
-fn has_clear_plane(values: Eigenvalues) -> Bool { 2.0 * values.smallest <= values.middle }
+fn has_clear_plane(values: Eigenvalues) -> Bool { not 2.0 * values.smallest > values.middle }
 
 // `pole` is a unit vector that's square to the plane, and may point either way.
 fn Plane.of(pole: Vec3<F64>, normal: Direction?) -> Plane {
@@ -82,17 +85,70 @@ fn Plane.of(pole: Vec3<F64>, normal: Direction?) -> Plane {
 
 // Returns the pole or its opposite, whichever is on the station's side, if that can be told.
 fn normal_toward(station: Point, pole: Vec3<F64>, moments: Moments, largest: F64) -> Direction? {
+  // A normal needs a finite station, and never points away from it.
+  claim result is none
+    or (station.x.is_finite() and station.y.is_finite() and station.z.is_finite())
+  claim if result is some(normal) {
+    vec3(normal.x, normal.y, normal.z).dot(quarter_sight(moments, station)) >= 0.0
+  }
+
   if not (station.x.is_finite() and station.y.is_finite() and station.z.is_finite()) { return none }
 
-  // Every length here is a quarter of the true one, so that no finite station can overflow it.
-  sight = quarter(station) - quarter(moments.origin) - moments.offset.scale(0.25)
+  sight = quarter_sight(moments, station)
   reach = max(sight.x.hypot(sight.y).hypot(sight.z), 0.25 * largest.sqrt())
-  height = pole.dot(sight)
-  if height.abs() < reach / nearness_ratio { return none }
 
-  // Adding zero turns minus zero into plain zero.
-  normal = if height > 0.0 { pole } else { -pole }
-  Direction { x: normal.x + 0.0, y: normal.y + 0.0, z: normal.z + 0.0 }
+  // Starting from zero turns any minus zero into plain zero.
+  zero = Vec3<F64>.zero()
+  for normal in [zero + pole, zero - pole] {
+    if normal.dot(sight) >= reach / nearness_ratio {
+      return Direction { x: normal.x, y: normal.y, z: normal.z }
+    }
+  }
+
+  none
+}
+
+// Returns a quarter of the way from a patch's center to its station. The whole way could overflow.
+fn quarter_sight(moments: Moments, station: Point) -> Vec3<F64> {
+  quarter(station) - quarter(moments.origin) - moments.offset.scale(0.25)
 }
 
 fn quarter(point: Point) -> Vec3<F64> { vec3(point.x, point.y, point.z).scale(0.25) }
+
+// A description has just the parts that its label and its eigenvalues call for, and each is given
+// by the rules. It has no normal unless its station is finite.
+pub spec fn Description.fits(self, station: Point) -> Bool {
+  is_unclear = 2.0 * @eigenvalues.smallest > @eigenvalues.middle
+  is_station_finite = station.x.is_finite() and station.y.is_finite() and station.z.is_finite()
+
+  (@center is none) == (@label is :undecidable(_))
+    and (@axis is not none) == (@label is :ridge)
+    and (@plane is not none) == (@label is :wall and not is_unclear)
+    and (if @axis is some(axis) { axis_fits(axis) } else { true })
+    and (if @plane is some(plane) {
+      plane.fits() and (is_station_finite or plane.normal is none)
+    } else {
+      true
+    })
+}
+
+spec fn axis_fits(axis: Axis) -> Bool {
+  is_bearing(axis.trend, has_two: axis.plunge <= 1e-6, has_none: axis.plunge >= 90.0 - 1e-6)
+}
+
+spec fn Plane.fits(self) -> Bool {
+  is_bearing(@dip_direction, has_two: @dip >= 90.0 - 1e-6, has_none: @dip <= 1e-6)
+    and (@name is :side) == (@dip >= 45.0)
+    and match @name {
+      :side => true
+      :floor => @normal is some(normal) and normal.z > 0.0
+      :ceiling => @normal is some(normal) and not normal.z > 0.0
+      :floor_or_ceiling => @normal is none
+    }
+}
+
+spec fn is_bearing(bearing: F64, has_two: Bool, has_none: Bool) -> Bool {
+  0.0 <= bearing < 360.0 - 1e-6
+    and (not has_two or bearing < 180.0 - 1e-6)
+    and (not has_none or bearing == 0.0)
+}

@@ -52,6 +52,11 @@ pub fn Plan.new(sizes: [Size], point_count: Size) -> Plan fails SizeMismatch {
 
 // Returns each patch's first point, and then the number of points.
 pub fn patch_starts(sizes: [Size], point_count: Size) -> List<Size> fails SizeMismatch {
+  claim fails == (sizes.sum() != point_count)
+  claim if succeeds {
+    result.size == sizes.size + 1 and every i in 0..result.size { result[i] == sizes[..i].sum() }
+  }
+
   run_starts(sizes, point_count, run_size: 1)
 }
 

@@ -59,15 +59,12 @@ fn name_of(plane: Plane) -> PlaneName {
 pub fn clearance_of(station: Point, patch: [Point], square: Vector, size: F64) -> F64 {
   if listed(station).any(value => not value.is_finite()) { return 0.0 }
 
-  // A station that's too far off for an F64 to hold the distance is brought nearer, with its patch.
-  if from_center(patch, station).any(part => not part.is_finite()) {
-    return clearance_of(halved(station), patch.map(point => halved(point)), square, size / 2.0)
-  }
-
-  way = from_center(patch, station)
-  unit = way[0].abs() / 4.0 + way[1].abs() / 4.0 + way[2].abs() / 4.0 + size
+  // Everything is halved, since the station may be too far off for an F64 to hold the distance.
+  (way, least) = (from_center(patch.map(point => halved(point)), halved(station)), size / 2.0)
+  unit = max(max(way[0].abs(), way[1].abs()), max(way[2].abs(), least))
   (x, y, z) = (way[0] / unit, way[1] / unit, way[2] / unit)
-  (x * square[0] + y * square[1] + z * square[2]) / max((x * x + y * y + z * z).sqrt(), size / unit)
+  (x * square[0] + y * square[1] + z * square[2])
+    / max((x * x + y * y + z * z).sqrt(), least / unit)
 }
 
 fn halved(point: Point) -> Point {
