@@ -2,7 +2,8 @@
 
 A Stet package that labels each patch of a cave survey as wall, ridge or rubble. It forms each
 patch's covariance matrix, and finds its three eigenvalues by Jacobi rotations, with sixteen matrices
-side by side in vector lanes.
+side by side in vector lanes. A second call also says where each surface lies and which way it
+faces.
 
 ## Using it
 Add it to your project with `stet add PATH/TO/THIS/FOLDER caves/cavesurface`. Then pass all your
@@ -52,22 +53,96 @@ n - 1). One is *large* if it's at least a tenth of the largest.
 
 An undecidable patch gets the first reason that applies, and zeros for its eigenvalues.
 
+**Labels from under about a dozen points are unreliable.** Four points are enough to get one, and
+copies of a point count. But points from a solid cube are labeled rubble only 17% of the time if
+there are 4, 82% with 8, and 98% with 12. The rest are mostly called walls.
+
+## Where a surface lies and which way it faces
+`describe_patches` also takes one station for each patch: where the instrument stood, in open air.
+Here x is east, y is north and z is up. Angles are in degrees, and bearings run clockwise from
+north, from 0 up to but not including 360.
+
+```stet
+import caves/cavesurface { Point }
+
+fn main() {
+  points = [
+    // The first patch slopes down to the east, and the second is a line.
+    Point { x: 0.0, y: 0.0, z: 3.0 },
+    Point { x: 0.0, y: 5.0, z: 3.0 },
+    Point { x: 4.0, y: 0.0, z: 0.0 },
+    Point { x: 4.0, y: 5.0, z: 0.0 },
+    Point { x: 0.0, y: 0.0, z: 0.0 },
+    Point { x: 3.0, y: 4.0, z: 5.0 },
+    Point { x: 6.0, y: 8.0, z: 10.0 },
+    Point { x: 9.0, y: 12.0, z: 15.0 },
+  ]
+
+  station = Point { x: 2.0, y: 2.5, z: 5.0 }
+  for found in cavesurface.describe_patches(points, [4, 4], [station, station]) {
+    center = found.center else continue
+    Console.print("{found.label} at {center.x} {center.y} {center.z}")
+    if found.axis is some(axis) {
+      Console.print("  plunges {axis.plunge.round()} toward {axis.trend.round()}")
+    }
+
+    if found.plane is some(plane) {
+      Console.print("  {plane.name}, dips {plane.dip.round()} toward {plane.dip_direction.round()}")
+      if plane.normal is some(normal) {
+        Console.print("  faces {normal.x.round_to(3)} {normal.y.round_to(3)} {normal.z.round_to(3)}")
+      }
+    }
+  }
+}
+```
+```text
+wall at 2 2.5 1.5
+  floor, dips 37 toward 90
+  faces 0.6 0 0.8
+ridge at 4.5 6 7.5
+  plunges 45 toward 217
+```
+
+The call fails with a `SizeMismatch` as the first one does. Otherwise it fails with a
+`StationMismatch` if there are `too_few_stations` or `too_many_stations`.
+
+Each patch gets the same `label` and `eigenvalues` as from `label_patches`, and then these. Whatever
+doesn't apply is `none`, and every number that's given is finite.
+
+| Field | Who gets it | What it is |
+|-|-|-|
+| `center` | Any patch that isn't undecidable | The mean of its points |
+| `axis` | A ridge | The `plunge` of its longest principal axis, from 0 (level) to 90, and its `trend`, the bearing in which it goes down |
+| `plane` | A wall, unless its smallest eigenvalue is over half its middle one | The plane through its center, square to its shortest principal axis. Its `dip` is from 0 (level) to 90, and its `dip_direction` is the bearing of the steepest way down |
+| `plane.normal` | A plane, unless its station isn't finite or is too near it | The unit vector square to the plane, on the station's side |
+| `plane.name` | Every plane | `side` if it dips 45 or more. Otherwise `floor` if its normal points upward, `ceiling` if downward, and `floor_or_ceiling` if it has none |
+
+A station is too near if its distance from the plane is under a thirtieth of the larger of two
+lengths: its distance from the center, and the square root of the largest eigenvalue.
+
+A vertical wall or a level ridge has two bearings, and gets the one under 180. A level wall or a
+vertical ridge has none, and gets 0. Level and vertical mean within a millionth of a degree. A
+bearing that close below 360 is given as 0, as is one that close below 180 where there are two.
+
 ## Speed
-A made-up survey of half a million patches and 17 million points takes about 9 ms on four cores of
-a 2.1 GHz Xeon with AVX-512, where only reading its points from memory takes 6 to 7 ms. It takes
-10 ms with AVX2 alone, and 32 ms on one core. A single patch takes about half a microsecond. The
-call uses every core, unless `STET_CORES` says otherwise, and needs almost no memory beyond its
+Labeling a made-up survey of half a million patches and 17 million points takes about 9 ms on four
+cores of a 2.1 GHz Xeon with AVX-512, where only reading its points from memory takes 6 to 7 ms. It
+takes 10 ms with AVX2 alone, and 32 ms on one core. A single patch takes about half a microsecond.
+The call uses every core, unless `STET_CORES` says otherwise, and needs almost no memory beyond its
 answers, which are 32 bytes each. To time it:
 
     stet build examples/benchmark.stet -o tmp/benchmark && tmp/benchmark
 
 Add `tiny`, `small`, `sparse`, `dense` or `giant` to time another kind of survey.
 
+Describing the same survey takes about 50 ms, or 140 ms on one core, and about 170 bytes for each
+patch. examples/describe_benchmark.stet times that.
+
 The sums and rotations use fused multiply-adds. JavaScript, Wasm and x86 processors without AVX2
 work those out in software, so expect them to be many times slower.
 
 ## How sure it is
-**Proved,** for every input:
+**Proved of `label_patches`,** for every input:
 - The call ends, and doesn't panic. It fails exactly when the sizes don't add up, and says which way
   they're off. Otherwise it gives one answer for each patch, in your order.
 - A patch's answer depends on its own points alone. It's the same, to the last bit, alone and in any
@@ -86,6 +161,22 @@ rotation and for when to stop. So it shows where an answer comes from, and not t
 accurate. A change to the arithmetic has to be made in the model too. The proofs take Stet's
 standard library on trust, and that parallel work gives a plain loop's result.
 
+**Proved of `describe_patches`,** for every input:
+- The call ends, and doesn't panic. It fails exactly when the sizes don't add up or the number of
+  stations is wrong, and says which way, with the sizes first. Otherwise it gives one answer for
+  each patch, in your order.
+- Both calls give a patch the same label and eigenvalues, to the last bit, whatever its station.
+- A patch's whole answer depends on its own points and station alone, to the last bit.
+- A patch has a center, an axis or a plane exactly when the table says so. A station that isn't
+  finite gives no normal.
+- A plane is a side exactly when the dip beside it is 45 or more. Otherwise it's a floor if it has a
+  normal that points upward, a ceiling if it has any other normal, and floor or ceiling if not.
+- A bearing is from 0 up to 360. It's under 180 or is 0 where the dip or plunge beside it calls for
+  that. It's never NaN, but only because the last step turns any such number into zero.
+
+A normal is checked on every call not to point away from its station, as seen from the center that
+the package worked out.
+
 **Only tested:**
 - That the eigenvalues and the total variance are the right ones, and that the eigenvalues are
   finite. They agree with a plain version (tests/plain.stet) to within 1e-13 of the largest, so read
@@ -94,8 +185,14 @@ standard library on trust, and that parallel work gives a plain loop's result.
 - That a patch with a label has an eigenvalue above zero.
 - That moving or turning a patch leaves its label alone, away from a boundary. Moving a patch rounds
   its coordinates, so the boundary is as wide as that rounding is beside the patch's size.
+- That centers, angles and normals are the right ones, and are finite, that a dip or a plunge is
+  from 0 to 90, and which stations are too near. They agree with a second plain version
+  (tests/plain_geometry.stet), directions to within 1e-12 away from the special cases for bearings.
+- That a surface seen from above is never a ceiling, nor one seen from below a floor.
+- That moving or turning a patch with its station carries its center, plane, normal and axis along.
 
-test/half_million.sh also checks the optimized builds, with and without AVX-512. Each patch is
-compared with the plain version, and with its own answer when alone. It has two surveys of half a
-million patches, one of 200,000 awkward ones (with NaNs, infinities, far strays, repeated points,
-and spreads in and out of range), and three with huge patches, alone or among small ones.
+test/half_million.sh also checks the optimized builds, with and without AVX-512. Each patch's
+answers from both calls are compared with the plain versions, and with its own answers when alone.
+It has two surveys of half a million patches, one of 200,000 awkward ones (with NaNs, infinities,
+far strays, repeated points, and spreads in and out of range), and three with huge patches, alone
+or among small ones.
