@@ -1,7 +1,6 @@
 // The plain version of `describe_patches`, for one patch. It follows the README's words, and calls
 // none of the package's code.
 
-import arrays
 import cavesurface { Axis, Description, Plane, PlaneName, Point }
 import ./plain
 
@@ -37,7 +36,7 @@ pub fn problem(found: Description, patch: [Point], station: Point) -> Text? {
   }
 
   if clearance.abs() < 1.0 / 30.0 - 1e-12 { return "it should have no normal" }
-  wanted = arrays.map(principal[2], part => part * clearance.sign())
+  wanted = if clearance > 0.0 { principal[2] } else { opposite(principal[2]) }
   if are_near([normal.x, normal.y, normal.z], wanted, 1e-12) {
     none
   } else {
@@ -130,17 +129,22 @@ pub fn are_near(a: Vector, b: Vector, tolerance: F64) -> Bool {
 }
 
 pub fn are_parallel(a: Vector, b: Vector, tolerance: F64) -> Bool {
-  are_near(a, b, tolerance) or are_near(a, [-b[0], -b[1], -b[2]], tolerance)
+  are_near(a, b, tolerance) or are_near(a, opposite(b), tolerance)
 }
+
+fn opposite(way: Vector) -> Vector { [-way[0], -way[1], -way[2]] }
 
 pub fn listed(point: Point) -> Vector { [point.x, point.y, point.z] }
 
 // Returns the way from the mean of the points to `to`, without rounding that mean to a coordinate.
 fn from_center(patch: [Point], to: Point) -> Vector {
   first = listed(patch[0])
-  arrays.map([0, 1, 2], i => {
-    (listed(to)[i] - first[i]) - plain.mean(patch.map(point => listed(point)[i] - first[i]))
-  })
+  var way = [0.0; 3]
+  for i in 0..3 {
+    way[i] = (listed(to)[i] - first[i]) - plain.mean(patch.map(at => listed(at)[i] - first[i]))
+  }
+
+  way
 }
 
 // A center can be off by its own last digit, and by rounding in the patch's size.
