@@ -1,7 +1,13 @@
 # Notes
 
 ## Open questions about the spec
-None.
+- What should a sloping plane be called when its height and its station's side disagree? In a crawl
+  that goes downhill, the roof ahead is lower than the instrument, but is still seen from below.
+  Going by height would make it a floor, which rule 8 forbids. The ticket for low crawls doesn't
+  name that rule, so the rule is kept, and such a plane stays floor or ceiling. An example is the
+  slope (0,0,3), (0,5,3), (4,0,0), (4,5,0) from (-38,2.5,31), which is 29.5 higher than its center
+  and 0.5 under its plane. Naming it by its station's side would keep rule 8 too, and leave fewer to
+  sort by hand, but that side is what was too near to tell.
 
 ## Rules that must always hold
 1. Every patch that I hand in gets one answer, in my order. If my patch sizes don't add up to my
@@ -19,11 +25,17 @@ None.
 8. A normal always points to its station's side. So a surface seen from above its plane is never a
    ceiling, nor one seen from below a floor.
 9. Every number that I'm given is finite, and I can tell what's absent from a zero.
+10. Going by height only ever changes a name that would be floor or ceiling. It changes no other
+    part of an answer, so a plane that's named this way has no normal.
+11. A station that isn't finite never makes a plane a floor or a ceiling.
 
 ## Other rules
 - A dip or a plunge within a millionth of a degree of level or vertical is given as it was measured.
   Only its bearing is affected.
 - A dip within 1e-12 of 45 is given as 45, so that rounding doesn't turn a ramp of exactly one in
   one into a floor.
-- A station's side is judged from the mean of the points before that's rounded to a map coordinate.
-  That only shows if a patch is as small as the last digit of its coordinates.
+- A station's side and height are judged from the mean of the points before that's rounded to a map
+  coordinate. That only shows if a patch is as small as the last digit of its coordinates.
+- A station that's right on a sloping plane is on neither side, so its height names the plane. To
+  allow for rounding, it's on the plane if its distance from it is at most 1e-12 of the difference
+  between its height and the center's.
