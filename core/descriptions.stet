@@ -26,6 +26,7 @@ pub data Plane {
   // It's square to the plane, on the station's side. There's none if the station isn't finite, or
   // is too near the plane to tell.
   normal: Direction?,
+  // A floor or a ceiling that has no normal was named by its station's height.
   name: PlaneName,
 }
 
@@ -40,6 +41,10 @@ const side_dip = 45.0
 // A station is too near a plane to tell if its distance from the center, or the patch's size, is
 // over this many times its distance from the plane.
 const nearness_ratio = 30.0
+
+// A station's height tells nothing if the patch's size is over this many times the difference
+// between that height and the center's.
+const height_ratio = 30.0
 
 // `surface` has to be this patch's label and eigenvalues.
 pub fn Description.of(patch: [Point], surface: Surface, station: Point) -> Description {
@@ -58,7 +63,7 @@ pub fn Description.of(patch: [Point], surface: Surface, station: Point) -> Descr
     description.axis = Axis.of(principal_axis(moments.covariance, largest, largest))
   } else if label is :wall and has_clear_plane(eigenvalues) {
     pole = principal_axis(moments.covariance, smallest, largest)
-    description.plane = Plane.of(pole, normal_toward(station, pole, moments, largest))
+    description.plane = Plane.of(station, pole, moments, largest)
   }
 
   description
@@ -67,8 +72,9 @@ pub fn Description.of(patch: [Point], surface: Surface, station: Point) -> Descr
 fn has_clear_plane(values: Eigenvalues) -> Bool { not 2.0 * values.smallest > values.middle }
 
 // `pole` is a unit vector that's square to the plane, and may point either way.
-fn Plane.of(pole: Vec3<F64>, normal: Direction?) -> Plane {
+fn Plane.of(station: Point, pole: Vec3<F64>, moments: Moments, largest: F64) -> Plane {
   (measured, dip_direction) = dip_of(pole)
+  normal = normal_toward(station, pole, moments, largest)
 
   // Rounding can leave a ramp of exactly one in one just under the limit, and it has to be a side.
   dip = if measured.is_near(side_dip, 1e-12) { side_dip } else { measured }
@@ -77,10 +83,30 @@ fn Plane.of(pole: Vec3<F64>, normal: Direction?) -> Plane {
   } else if normal is some(facing) {
     if facing.z > 0.0 { :floor } else { :ceiling }
   } else {
-    :floor_or_ceiling
+    name_by_height(station, pole, moments, largest)
   }
 
   Plane { dip, dip_direction, normal, name }
+}
+
+// Names a plane that isn't a side and has no normal.
+fn name_by_height(station: Point, pole: Vec3<F64>, moments: Moments, largest: F64) -> PlaneName {
+  if not is_finite(station) { return :floor_or_ceiling }
+
+  sight = quarter_sight(moments, station)
+  least_rise = 0.25 * largest.sqrt() / height_ratio
+
+  // Height misleads on a slope, where the roof downhill is lower than the station that's under it.
+  // So the station mustn't be on the wrong side of the plane, by more than rounding.
+  up = if pole.z < 0.0 { -pole } else { pole }
+  (clearance, rounding) = (up.dot(sight), 1e-12 * sight.z.abs())
+  if sight.z >= least_rise and clearance >= -rounding {
+    :floor
+  } else if sight.z <= -least_rise and clearance <= rounding {
+    :ceiling
+  } else {
+    :floor_or_ceiling
+  }
 }
 
 // Returns the pole or its opposite, whichever is on the station's side, if that can be told.
@@ -92,7 +118,7 @@ fn normal_toward(station: Point, pole: Vec3<F64>, moments: Moments, largest: F64
     vec3(normal.x, normal.y, normal.z).dot(quarter_sight(moments, station)) >= 0.0
   }
 
-  if not (station.x.is_finite() and station.y.is_finite() and station.z.is_finite()) { return none }
+  if not is_finite(station) { return none }
 
   sight = quarter_sight(moments, station)
   reach = max(sight.x.hypot(sight.y).hypot(sight.z), 0.25 * largest.sqrt())
@@ -108,6 +134,10 @@ fn normal_toward(station: Point, pole: Vec3<F64>, moments: Moments, largest: F64
   none
 }
 
+fn is_finite(point: Point) -> Bool {
+  point.x.is_finite() and point.y.is_finite() and point.z.is_finite()
+}
+
 // Returns a quarter of the way from a patch's center to its station. The whole way could overflow.
 fn quarter_sight(moments: Moments, station: Point) -> Vec3<F64> {
   quarter(station) - quarter(moments.origin) - moments.offset.scale(0.25)
@@ -116,7 +146,7 @@ fn quarter_sight(moments: Moments, station: Point) -> Vec3<F64> {
 fn quarter(point: Point) -> Vec3<F64> { vec3(point.x, point.y, point.z).scale(0.25) }
 
 // A description has just the parts that its label and its eigenvalues call for, and each is given
-// by the rules. It has no normal unless its station is finite.
+// by the rules. Unless its station is finite, it has no normal, and isn't a floor or a ceiling.
 pub spec fn Description.fits(self, station: Point) -> Bool {
   is_unclear = 2.0 * @eigenvalues.smallest > @eigenvalues.middle
   is_station_finite = station.x.is_finite() and station.y.is_finite() and station.z.is_finite()
@@ -126,7 +156,9 @@ pub spec fn Description.fits(self, station: Point) -> Bool {
     and (@plane is not none) == (@label is :wall and not is_unclear)
     and (if @axis is some(axis) { axis_fits(axis) } else { true })
     and (if @plane is some(plane) {
-      plane.fits() and (is_station_finite or plane.normal is none)
+      plane.fits()
+        and (is_station_finite
+          or (plane.normal is none and plane.name is :side | :floor_or_ceiling))
     } else {
       true
     })
@@ -141,8 +173,8 @@ spec fn Plane.fits(self) -> Bool {
     and (@name is :side) == (@dip >= 45.0)
     and match @name {
       :side => true
-      :floor => @normal is some(normal) and normal.z > 0.0
-      :ceiling => @normal is some(normal) and not normal.z > 0.0
+      :floor => @normal is none or (@normal is some(normal) and normal.z > 0.0)
+      :ceiling => @normal is none or (@normal is some(normal) and not normal.z > 0.0)
       :floor_or_ceiling => @normal is none
     }
 }

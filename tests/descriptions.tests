@@ -207,7 +207,7 @@ test "a level wall is a floor from above and a ceiling from below" {
 
 test "a station that's too near the plane, or isn't finite, gives no normal" {
   bad = each(F64.nan(), F64.infinity(), -F64.infinity())
-  near = [(32.0, 1.0, 1.0), (1.0, 1.0, 0.03), (1.0, 1.0, -0.03), (1.0, 1.0, 0.0)]
+  near = [(1.0, 1.0, 0.03), (1.0, 1.0, -0.03), (1.0, 1.0, 0.0)]
   for station in near[..] + [(bad, 1.0, 2.0), (1.0, bad, 2.0), (1.0, 1.0, bad)] {
     expect has_no_normal(describe(square, station), :floor_or_ceiling)
   }
@@ -269,10 +269,15 @@ test "a normal has plain zeros, and not minus zeros" {
 test "a station's side is told at any scale, and however far off it is" {
   size = each(1e-144, 1.0, 1e144)
   patch = square.map(((x, y, z)) => (size * x, size * y, z))
-  far = each(2.0 * size, 1e160, F64.max_value())
+  (far, name) = each(
+    (2.0 * size, PlaneName.floor_or_ceiling),
+    (1e160, PlaneName.floor),
+    (F64.max_value(), PlaneName.floor),
+  )
+
   expect faces(describe(patch, (far, -far, far)), :floor, (0.0, 0.0, 1.0))
   expect faces(describe(patch, (far, far, -far)), :ceiling, (0.0, 0.0, -1.0))
-  expect has_no_normal(describe(patch, (far, far, far / 100.0)), :floor_or_ceiling)
+  expect has_no_normal(describe(patch, (far, far, far / 100.0)), name)
 }
 
 test "a patch and its station can be at opposite ends of an F64's range" {
@@ -295,4 +300,61 @@ test "any points that lie exactly on a ramp of one in one make a side" (places: 
     ((a, b)) => (F64(3 * Int(a) - 4 * Int(b)), F64(4 * Int(a) + 3 * Int(b)), 5.0 * F64(a))
   )
   if describe(ramp, (0.0, 0.0, 9.0)).plane is some(plane) { expect plane.name == :side }
+}
+
+test "a level wall that's seen edge on is named by its station's height, wherever it is" {
+  (station, name) = each(
+    ((32.0, 1.0, 1.0), PlaneName.floor),
+    ((32.0, 1.0, -1.0), PlaneName.ceiling),
+    ((100.0, 1.0, 0.04), PlaneName.floor),
+    ((100.0, 1.0, -0.04), PlaneName.ceiling),
+    ((100.0, 1.0, 0.03), PlaneName.floor_or_ceiling),
+    ((100.0, 1.0, -0.03), PlaneName.floor_or_ceiling),
+  )
+
+  place = each((0.0, 0.0, 0.0), (412_345.0, 5_123_456.0, -830.0))
+  expect has_no_normal(describe(moved(square, place), moved([station], place)[0]), name)
+}
+
+test "a height of exactly a thirtieth of the patch's size is enough, at any scale and distance" {
+  (sign, name) = each((1.0, PlaneName.floor), (-1.0, PlaneName.ceiling))
+  unit = 2.0.powi(each(-480, 0, 470))
+  wide = square.map(((x, y, z)) => (30.0 * unit * x, 30.0 * unit * y, z))
+  (far, height) = (each(100.0 * unit, 1e160, F64.max_value()), sign * unit)
+  expect has_no_normal(describe(wide, (far, -far, height)), name)
+  expect has_no_normal(describe(wide, (far, -far, height.nextafter(0.0))), :floor_or_ceiling)
+}
+
+test "a slope that's seen from along its level line is named by its station's height" {
+  expect has_no_normal(describe(slope, (2.0, 102.5, 2.5)), :floor)
+  expect has_no_normal(describe(slope, (2.0, 102.5, 0.5)), :ceiling)
+}
+
+test "height doesn't name a side, or a wall with no clear plane" {
+  expect has_no_normal(describe(face, (102.5, 1.5, 3.0)), :side)
+
+  unclear = describe(star(10.0, 4.0, 3.0), (400.0, 0.0, 9.0))
+  expect unclear.label == :wall and has_only_a_center(unclear)
+}
+
+// The slope's plane goes through (-38, 2.5, 31.5) and (42, 2.5, -28.5).
+test "height names a slope unless its station is on the wrong side of the plane" {
+  gap = each(1e-9, 0.5)
+  expect has_no_normal(describe(slope, (-38.0, 2.5, 31.5 + gap)), :floor)
+  expect has_no_normal(describe(slope, (-38.0, 2.5, 31.5 - gap)), :floor_or_ceiling)
+  expect has_no_normal(describe(slope, (42.0, 2.5, -28.5 - gap)), :ceiling)
+  expect has_no_normal(describe(slope, (42.0, 2.5, -28.5 + gap)), :floor_or_ceiling)
+}
+
+test "a station that's right on a slope's plane names it by height" (steps: i8, along: i8) {
+  station = (2.0 - 4.0 * F64(steps), F64(along), 1.5 + 3.0 * F64(steps))
+  name: PlaneName = if steps > 0 {
+    :floor
+  } else if steps < 0 {
+    :ceiling
+  } else {
+    :floor_or_ceiling
+  }
+
+  expect has_no_normal(describe(slope, station), name)
 }

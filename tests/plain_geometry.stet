@@ -27,7 +27,8 @@ pub fn problem(found: Description, patch: [Point], station: Point) -> Text? {
   if (found.plane is not none) != is_clear { return "only a clear wall has a plane" }
   plane = try found.plane
   if not is_plane(plane, principal[2]) { return "its plane should be square to {principal[2]}" }
-  if plane.name != name_of(plane) { return "it should be named {name_of(plane)}" }
+  names = names_of(plane, station, patch, principal[2], size)
+  if not names.has(plane.name) { return "its name should be one of {names}" }
 
   // A station that's within rounding of being too near may have a normal or not.
   clearance = clearance_of(station, patch, principal[2], size)
@@ -44,13 +45,39 @@ pub fn problem(found: Description, patch: [Point], station: Point) -> Text? {
   }
 }
 
-fn name_of(plane: Plane) -> PlaneName {
+// Returns the names that a plane may have. They differ only within rounding of a boundary.
+fn names_of(
+  plane: Plane,
+  station: Point,
+  patch: [Point],
+  square: Vector,
+  size: F64,
+) -> List<PlaneName> {
   match plane.normal {
-    _ if plane.dip >= 45.0 => :side
-    some(normal) if normal.z > 0.0 => :floor
-    some(normal) if normal.z < 0.0 => :ceiling
-    else => :floor_or_ceiling
+    _ if plane.dip >= 45.0 => [:side]
+    some(normal) if normal.z > 0.0 => [:floor]
+    some(normal) if normal.z < 0.0 => [:ceiling]
+    else => names_by_height(station, patch, square, size)
   }
+}
+
+fn names_by_height(station: Point, patch: [Point], square: Vector, size: F64) -> List<PlaneName> {
+  if listed(station).any(value => not value.is_finite()) { return [:floor_or_ceiling] }
+
+  rise = from_center(patch, station)[2] / size
+  above =
+    clearance_of(station, patch, if square[2] > 0.0 { square } else { opposite(square) }, size)
+  [-1e-12, 1e-12].map(rounding => {
+    if rise.abs() < 1.0 / 30.0 + rounding { return PlaneName.floor_or_ceiling }
+
+    (name, is_seen_from_behind) = if rise > 0.0 {
+      (PlaneName.floor, above < rounding)
+    } else {
+      (PlaneName.ceiling, above > -rounding)
+    }
+
+    if is_seen_from_behind { :floor_or_ceiling } else { name }
+  })
 }
 
 // Returns how far the station is from the plane, in the direction of `square`, as a share of the
