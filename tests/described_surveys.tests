@@ -1,7 +1,7 @@
 // Tests `describe_patches` on generated surveys.
 
-import cavesurface { Description, Point, Surface, describe_patches, label_patches }
-import random
+import cavesurface { Description, PlaneName, Point, Surface, describe_patches, label_patches }
+import random { Rng }
 import /examples/made_up { Placement }
 import ./awkward
 import ./plain_geometry { Vector, are_near, are_parallel, downward, listed, pole }
@@ -106,5 +106,35 @@ test "ground that's seen from above is never a ceiling, nor from below a floor" 
     station = Point { x: 5.0 * rng.normal(), y: 5.0 * rng.normal(), z: 5.0 * rng.normal() }
     is_above = station.z > east * station.x + north * station.y
     expect describe(patch, station).plane?.name != if is_above { :ceiling } else { :floor }
+  }
+}
+
+// Returns the names of a patch of floor and of the roof over it, up to 10 m along a crawl that's
+// 0.4 m high and rises to the east by this grade. The station is half way up.
+fn names_in_crawl(grade: F64, edit rng: Rng) -> List<PlaneName?> {
+  station = Point { x: 412_345.0, y: 5_123_456.0, z: -830.0 }
+  distance = 20.0 * rng.float() - 10.0
+  [-0.2, 0.2].map(height => {
+    patch = List.filled_by(36, i => {
+      east = distance + 0.1 * (F64(i % 6) + rng.float())
+      north = 0.1 * (F64(i / 6) + rng.float())
+      Point { x: station.x + east, y: station.y + north, z: station.z + grade * east + height }
+    })
+
+    describe(patch, station).plane?.name
+  })
+}
+
+test "every patch of a level crawl is told to be its floor or its ceiling" (seed: u64) {
+  var rng = random.new(seed)
+  for _ in 0..10 { expect names_in_crawl(0.0, edit rng) == [:floor, :ceiling] }
+}
+
+test "a sloping crawl's floor is never a ceiling, nor its roof a floor" (seed: u64) {
+  var rng = random.new(seed)
+  for grade in [0.03, -0.03, 0.1, -0.1, 0.9, -0.9] {
+    names = names_in_crawl(grade, edit rng)
+    expect names[0] is some(:floor | :floor_or_ceiling)
+    expect names[1] is some(:ceiling | :floor_or_ceiling)
   }
 }
