@@ -73,6 +73,21 @@ fn has_clear_plane(values: Eigenvalues) -> Bool { not 2.0 * values.smallest > va
 
 // `pole` is a unit vector that's square to the plane, and may point either way.
 fn Plane.of(station: Point, pole: Vec3<F64>, moments: Moments, largest: F64) -> Plane {
+  claim result.fits()
+  claim is_finite(station) or result.name is :side | :floor_or_ceiling
+
+  // Height decides just the names that nothing else does, and leaves the normal alone.
+  claim identical(result.normal, normal_toward(station, pole, moments, largest))
+  claim if result.normal is none and result.name is not :side {
+    height_fits(result.name, station, pole, moments, largest)
+  }
+
+  // Height never puts a floor over its station, or a ceiling under it.
+  claim if result.normal is none {
+    rise = quarter_sight(moments, station).z
+    not (result.name is :floor and rise < 0.0) and not (result.name is :ceiling and rise > 0.0)
+  }
+
   (measured, dip_direction) = dip_of(pole)
   normal = normal_toward(station, pole, moments, largest)
 
@@ -177,6 +192,30 @@ spec fn Plane.fits(self) -> Bool {
       :ceiling => @normal is none or (@normal is some(normal) and not normal.z > 0.0)
       :floor_or_ceiling => @normal is none
     }
+}
+
+// Height names a plane exactly when its station is finite, is far enough above or below its center,
+// and isn't on the other side of the plane. All the lengths here are quartered.
+spec fn height_fits(
+  name: PlaneName,
+  station: Point,
+  pole: Vec3<F64>,
+  moments: Moments,
+  largest: F64,
+) -> Bool {
+  is_station_finite = station.x.is_finite() and station.y.is_finite() and station.z.is_finite()
+  (sight, least) = (quarter_sight(moments, station), 0.25 * largest.sqrt() / 30.0)
+  up = if pole.z < 0.0 { -pole } else { pole }
+  (above, rounding) = (up.dot(sight), 1e-12 * sight.z.abs())
+  is_floor = is_station_finite and sight.z >= least and above >= -rounding
+  is_ceiling = is_station_finite and sight.z <= -least and above <= rounding
+
+  match name {
+    :side => false
+    :floor => is_floor
+    :ceiling => is_ceiling
+    :floor_or_ceiling => not is_floor and not is_ceiling
+  }
 }
 
 spec fn is_bearing(bearing: F64, has_two: Bool, has_none: Bool) -> Bool {
