@@ -115,10 +115,20 @@ doesn't apply is `none`, and every number that's given is finite.
 | `axis` | A ridge | The `plunge` of its longest principal axis, from 0 (level) to 90, and its `trend`, the bearing in which it goes down |
 | `plane` | A wall, unless its smallest eigenvalue is over half its middle one | The plane through its center, square to its shortest principal axis. Its `dip` is from 0 (level) to 90, and its `dip_direction` is the bearing of the steepest way down |
 | `plane.normal` | A plane, unless its station isn't finite or is too near it | The unit vector square to the plane, on the station's side |
-| `plane.name` | Every plane | `side` if it dips 45 or more. Otherwise `floor` if its normal points upward, `ceiling` if downward, and `floor_or_ceiling` if it has none |
+| `plane.name` | Every plane | `side` if it dips 45 or more. Otherwise `floor` if its normal points upward, and `ceiling` if downward. With no normal, it goes by height |
 
 A station is too near if its distance from the plane is under a thirtieth of the larger of two
 lengths: its distance from the center, and the square root of the largest eigenvalue.
+
+In a low crawl, most of the floor and the roof are seen almost edge on, and get no normal. Such a
+plane is a `floor` if its station is higher than its center, and a `ceiling` if it's lower, however
+far off the station is. It still has no normal, so you can tell how it got its name. But it's
+`floor_or_ceiling` in any of these cases:
+- The two heights differ by less than a thirtieth of the square root of the largest eigenvalue.
+- A coordinate of its station isn't finite.
+- Its station is higher than its center but under its plane, or lower but over it. In a crawl that
+  goes downhill, the roof ahead is lower than the instrument, and that doesn't make it a floor. This
+  can also happen to a rough patch in a level crawl, if its plane is tilted enough.
 
 A vertical wall or a level ridge has two bearings, and gets the one under 180. A level wall or a
 vertical ridge has none, and gets 0. Level and vertical mean within a millionth of a degree. A
@@ -168,9 +178,11 @@ standard library on trust, and that parallel work gives a plain loop's result.
 - Both calls give a patch the same label and eigenvalues, to the last bit, whatever its station.
 - A patch's whole answer depends on its own points and station alone, to the last bit.
 - A patch has a center, an axis or a plane exactly when the table says so. A station that isn't
-  finite gives no normal.
+  finite gives no normal, and never makes a plane a floor or a ceiling.
 - A plane is a side exactly when the dip beside it is 45 or more. Otherwise it's a floor if it has a
-  normal that points upward, a ceiling if it has any other normal, and floor or ceiling if not.
+  normal that points upward, and a ceiling if it has any other normal.
+- Any other plane is named by the rule for heights, which never puts a floor over its station or a
+  ceiling under it. That's for the center and the plane as the package works them out.
 - A bearing is from 0 up to 360. It's under 180 or is 0 where the dip or plunge beside it calls for
   that. It's never NaN, but only because the last step turns any such number into zero.
 
@@ -188,7 +200,8 @@ the package worked out.
 - That centers, angles and normals are the right ones, and are finite, that a dip or a plunge is
   from 0 to 90, and which stations are too near. They agree with a second plain version
   (tests/plain_geometry.stet), directions to within 1e-12 away from the special cases for bearings.
-- That a surface seen from above is never a ceiling, nor one seen from below a floor.
+- That a surface seen from above is never a ceiling, nor one seen from below a floor. A station
+  that's within rounding of the plane is on neither side.
 - That moving or turning a patch with its station carries its center, plane, normal and axis along.
 
 test/half_million.sh also checks the optimized builds, with and without AVX-512. Each patch's
