@@ -152,6 +152,10 @@ The sums and rotations use fused multiply-adds. JavaScript, Wasm and x86 process
 work those out in software, so expect them to be many times slower.
 
 ## How sure it is
+The proofs show where each answer comes from, and that its parts fit together. That its numbers are
+accurate is only tested, and so is telling a floor from a ceiling. The proofs take Stet's standard
+library on trust, and that parallel work gives a plain loop's result.
+
 **Proved of `label_patches`,** for every input:
 - The call ends, and doesn't panic. It fails exactly when the sizes don't add up, and says which way
   they're off. Otherwise it gives one answer for each patch, in your order.
@@ -167,9 +171,7 @@ work those out in software, so expect them to be many times slower.
 
 The proofs tie each answer to a model of one patch (core/covariance_model.stet and
 core/jacobi_model.stet). The model repeats the code's arithmetic, and shares its formulas for a
-rotation and for when to stop. So it shows where an answer comes from, and not that the numbers are
-accurate. A change to the arithmetic has to be made in the model too. The proofs take Stet's
-standard library on trust, and that parallel work gives a plain loop's result.
+rotation and for when to stop. A change to the arithmetic has to be made in the model too.
 
 **Proved of `describe_patches`,** for every input:
 - The call ends, and doesn't panic. It fails exactly when the sizes don't add up or the number of
@@ -179,15 +181,19 @@ standard library on trust, and that parallel work gives a plain loop's result.
 - A patch's whole answer depends on its own points and station alone, to the last bit.
 - A patch has a center, an axis or a plane exactly when the table says so. A station that isn't
   finite gives no normal, and never makes a plane a floor or a ceiling.
-- A plane is a side exactly when the dip beside it is 45 or more. Otherwise it's a floor if it has a
-  normal that points upward, and a ceiling if it has any other normal.
-- Any other plane is named by the rule for heights, which never puts a floor over its station or a
-  ceiling under it. That's for the center and the plane as the package works them out.
-- A bearing is from 0 up to 360. It's under 180 or is 0 where the dip or plunge beside it calls for
-  that. It's never NaN, but only because the last step turns any such number into zero.
+- A plane is a side exactly when its `dip` is 45 or more. Otherwise, if it has a normal, it's a
+  floor if that points upward, and a ceiling if not.
+- A bearing is from 0 up to 360. It's under 180 for a vertical wall or a level ridge, and 0 for a
+  level wall or a vertical ridge. It's never NaN, but only because the last step turns any such
+  number into zero.
 
-A normal is checked on every call not to point away from its station, as seen from the center that
-the package worked out.
+**Partly proved.** These two rules start from the patch's plane and size, and from where the station
+lies relative to its center. Finding those and handing them to the rules is only tested, so the
+proofs wouldn't notice a slip there that swapped floors and ceilings.
+- A plane that isn't a side and has no normal is named by the rule for heights. That rule never
+  names a floor that's higher than its station, or a ceiling that's lower. A normal overrules
+  height, though, so a ceiling that has one can be lower than its station, and a floor higher.
+- A normal never points away from its station. That's checked on every call.
 
 **Only tested:**
 - That the eigenvalues and the total variance are the right ones, and that the eigenvalues are
