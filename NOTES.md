@@ -28,6 +28,7 @@
 10. Going by height only ever changes a name that would be floor or ceiling. It changes no other
     part of an answer, so a plane that's named this way has no normal.
 11. A station that isn't finite never makes a plane a floor or a ceiling.
+12. A survey that I hand in in pieces gets exactly the answers that it gets whole.
 
 ## Other rules
 - A dip or a plunge within a millionth of a degree of level or vertical is given as it was measured.

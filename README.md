@@ -138,18 +138,61 @@ bearing that close below 360 is given as 0, as is one that close below 180 where
 Labeling a made-up survey of half a million patches and 17 million points takes about 9 ms on four
 cores of a 2.1 GHz Xeon with AVX-512, where only reading its points from memory takes 6 to 7 ms. It
 takes 10 ms with AVX2 alone, and 32 ms on one core. A single patch takes about half a microsecond.
-The call uses every core, unless `STET_CORES` says otherwise, and needs almost no memory beyond its
-answers, which are 32 bytes each. To time it:
+The call uses every core, unless `STET_CORES` says otherwise. To time it:
 
     stet build examples/benchmark.stet -o tmp/benchmark && tmp/benchmark
 
 Add `tiny`, `small`, `sparse`, `dense` or `giant` to time another kind of survey.
 
-Describing the same survey takes about 50 ms, or 140 ms on one core, and about 170 bytes for each
-patch. examples/describe_benchmark.stet times that.
+Describing the same survey takes about 50 ms, or 140 ms on one core.
+examples/describe_benchmark.stet times that.
 
 The sums and rotations use fused multiply-adds. JavaScript, Wasm and x86 processors without AVX2
 work those out in software, so expect them to be many times slower.
+
+## Memory
+What a call needs, on top of your own points, depends on the language that you call it from.
+
+| From | What a call needs |
+|-|-|
+| Stet or C | Your points aren't copied. Labeling needs almost nothing beyond its answers, which are 32 bytes each, and describing needs about 170 bytes for each patch |
+| JavaScript | Either call copies every point, at about 105 bytes each. Describing needs about 1 KB more for each patch |
+| Wasm | Either call copies every point. Describing half a million patches of 36 points grows the process by nearly 2 GB, but gets through under Node 22 |
+| Any other language | It hasn't been measured, so allow for a copy of your points |
+
+**Under Node, a JavaScript call that's too large for the heap kills your process,** with "heap out
+of memory" and no error to catch. The heap has to hold your points and their copies, so allow 220
+bytes for each point and 1 KB for each patch. Node 22's default heap is 4 GB, or less on a small
+machine. With nothing else in it, **the limit for one call is about 450,000 patches of 36 points.**
+
+So hand in a large survey in pieces. It gets exactly the answers that it would get whole, and the
+heap only has to hold your own points and the answers. Build the package with
+`stet release cavesurface.stet --lib js -o dist`, and call this in place of `describePatches`:
+
+```js
+import { describePatches } from "./dist/index.js";
+
+export function describeInPieces(points, sizes, stations, pieceSize = 100_000) {
+  const pieces = [];
+  let first = 0, start = 0, end = 0;
+  for (let next = 0; next < sizes.length; next++) {
+    // A piece ends between two patches, once it has enough points.
+    if (end - start >= pieceSize) {
+      const piece = points.slice(start, end);
+      pieces.push(describePatches(piece, sizes.slice(first, next), stations.slice(first, next)));
+      [first, start] = [next, end];
+    }
+
+    end += sizes[next];
+  }
+
+  // The last piece takes all that's left, so extra points or stations are still refused.
+  pieces.push(describePatches(points.slice(start), sizes.slice(first), stations.slice(first)));
+  return pieces.flat();
+}
+```
+
+`labelPatches` can be called in pieces in the same way. Never split a patch between two calls.
 
 ## How sure it is
 The proofs show where each answer comes from, and that its parts fit together. That its numbers are
@@ -215,3 +258,6 @@ answers from both calls are compared with the plain versions, and with its own a
 It has two surveys of half a million patches, one of 200,000 awkward ones (with NaNs, infinities,
 far strays, repeated points, and spreads in and out of range), and three with huge patches, alone
 or among small ones.
+
+test/node.sh runs this page's `describeInPieces` under Node, on a small heap, and compares its
+answers with those of one call. slow/node_half_million.sh runs it on half a million patches.

@@ -4,6 +4,7 @@
 import assert from "node:assert/strict";
 import { getHeapStatistics } from "node:v8";
 import { describePatches } from "../../tmp/node/dist/index.js";
+import { describeInPieces } from "../../tmp/node/readme.mjs";
 
 // The same numbers from 0 up to 1 come up in every run.
 let seed = 1;
@@ -31,7 +32,26 @@ const manyPoints = (0.52 * getHeapStatistics().heap_size_limit) / 105;
 
 function checkLargeSurvey(fewest, most) {
   const { points, sizes, stations } = survey(fewest, most, manyPoints);
-  assert.equal(describePatches(points, sizes, stations).length, sizes.length);
+  assert.equal(describeInPieces(points, sizes, stations).length, sizes.length);
+}
+
+// Pieces of any size give the answers that one call does, to the last bit, and refuse what it does.
+function checkPieces(pointCount, pieceSize) {
+  const { points, sizes, stations } = survey(0, 12, pointCount);
+  const inPieces = (points, stations) => describeInPieces(points, sizes, stations, pieceSize);
+  assert.deepEqual(inPieces(points, stations), describePatches(points, sizes, stations));
+
+  const extra = { x: 0, y: 0, z: 0 };
+  assert.throws(() => inPieces([...points, extra], stations), { tag: "points_left_over" });
+  assert.throws(() => inPieces(points, [...stations, extra]), { tag: "too_many_stations" });
+  if (pointCount === 0) return;
+
+  assert.throws(() => inPieces(points.slice(1), stations), { tag: "points_missing" });
+  assert.throws(() => inPieces(points, stations.slice(1)), { tag: "too_few_stations" });
+}
+
+for (const pointCount of [0, 1, 50, 2000]) {
+  for (const pieceSize of [1, 7, 300, 100_000]) checkPieces(pointCount, pieceSize);
 }
 
 checkLargeSurvey(0, 72);

@@ -1,7 +1,7 @@
 // Describes half a million sloping floors of 36 points. It's run by slow/node_half_million.sh.
 
 import assert from "node:assert/strict";
-import { describePatches } from "../../tmp/node/dist/index.js";
+import { describeInPieces } from "../../tmp/node/readme.mjs";
 
 const count = 500_000;
 const steps = [0, 0.1, 0.2, 0.3, 0.4, 0.5];
@@ -13,7 +13,7 @@ for (let i = 0; i < count; i++) {
   stations.push({ x: i + 0.25, y: 0.25, z: 2 });
 }
 
-const found = describePatches(points, sizes, stations);
+const found = describeInPieces(points, sizes, stations);
 assert.equal(found.length, count);
 found.forEach(({ center, plane }, i) => {
   const isRight = Math.abs(center.x - (i + 0.25)) < 1e-9
