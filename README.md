@@ -203,7 +203,7 @@ library on trust, and that parallel work gives a plain loop's result.
 - The call ends, and doesn't panic. It fails exactly when the sizes don't add up, and says which way
   they're off. Otherwise it gives one answer for each patch, in your order.
 - A patch's answer depends on its own points alone. It's the same, to the last bit, alone and in any
-  survey.
+  survey, whether that's handed in whole or in pieces.
 - A patch is reported as `too_few_points`, `not_finite` or `no_spread` exactly when that's the first
   reason in the table that applies to its points.
 - Any other patch is `out_of_range` exactly when its total variance, as the package works it out,
@@ -221,7 +221,8 @@ rotation and for when to stop. A change to the arithmetic has to be made in the 
   stations is wrong, and says which way, with the sizes first. Otherwise it gives one answer for
   each patch, in your order.
 - Both calls give a patch the same label and eigenvalues, to the last bit, whatever its station.
-- A patch's whole answer depends on its own points and station alone, to the last bit.
+- A patch's whole answer depends on its own points and station alone, to the last bit. So a survey
+  that's handed in in pieces gets exactly the answers that it gets whole.
 - A patch has a center, an axis or a plane exactly when the table says so. A station that isn't
   finite gives no normal, and never makes a plane a floor or a ceiling.
 - A plane is a side exactly when its `dip` is 45 or more. Otherwise, if it has a normal, it's a

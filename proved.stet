@@ -37,3 +37,40 @@ pub proof fn other_patches_and_stations_are_ignored(
     describe_patches(patch, [sizes[i]], [stations[i]])[0],
   )
 }
+
+// A piece of a survey, from patch `first` up to `end`, gets the labels that it has in the whole.
+pub proof fn pieces_are_labeled_alike(
+  points: [Point],
+  sizes: [Size],
+  first: Size,
+  end: Size,
+  i: Size,
+) {
+  require first <= i < end <= sizes.size, sizes.sum() == points.size
+
+  spec piece = points[sizes[..first].sum()..sizes[..end].sum()]
+
+  claim identical(
+    label_patches(points, sizes)[i],
+    label_patches(piece, sizes[first..end])[i - first],
+  )
+}
+
+// It gets the same descriptions too.
+pub proof fn pieces_are_described_alike(
+  points: [Point],
+  sizes: [Size],
+  stations: [Point],
+  first: Size,
+  end: Size,
+  i: Size,
+) {
+  require first <= i < end <= sizes.size, sizes.sum() == points.size, stations.size == sizes.size
+
+  spec piece = points[sizes[..first].sum()..sizes[..end].sum()]
+
+  claim identical(
+    describe_patches(points, sizes, stations)[i],
+    describe_patches(piece, sizes[first..end], stations[first..end])[i - first],
+  )
+}
