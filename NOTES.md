@@ -1,13 +1,7 @@
 # Notes
 
 ## Open questions about the spec
-- What should a sloping plane be called when its height and its station's side disagree? In a crawl
-  that goes downhill, the roof ahead is lower than the instrument, but is still seen from below.
-  Going by height would make it a floor, which rule 8 forbids. The ticket for low crawls doesn't
-  name that rule, so the rule is kept, and such a plane stays floor or ceiling. An example is the
-  slope (0,0,3), (0,5,3), (4,0,0), (4,5,0) from (-38,2.5,31), which is 29.5 higher than its center
-  and 0.5 under its plane. Naming it by its station's side would keep rule 8 too, and leave fewer to
-  sort by hand, but that side is what was too near to tell.
+None.
 
 ## Rules that must always hold
 1. Every patch that I hand in gets one answer, in my order. If my patch sizes don't add up to my

@@ -134,6 +134,39 @@ A vertical wall or a level ridge has two bearings, and gets the one under 180. A
 vertical ridge has none, and gets 0. Level and vertical mean within a millionth of a degree. A
 bearing that close below 360 is given as 0, as is one that close below 180 where there are two.
 
+### Rough rock
+**On rough rock a floor can be named a ceiling, or a ceiling a floor, and nothing in the answer
+warns you.** That goes for a name that comes with a normal, which then points into the rock, and for
+one that went by height. Roughness tilts a patch's plane. If the patch is seen almost edge on, a
+small tilt puts the station on the wrong side of that plane, and one patch can't settle it. Seen
+from (0,0,0), the patch (9.5,±0.5,-0.17), (10.5,±0.5,-0.23) is a ceiling with a normal. It could be
+a smooth roof going downhill, or a rough floor.
+
+The table shows how many patches got the opposite name in a made-up crawl, 0.4 m high, with the
+station half way up. They were 0.6 m wide, had 36 points, and lay up to 10 m from the station. Noise
+is the standard deviation of the points' heights. examples/rough_crawls.stet makes these figures,
+from 200,000 patches each.
+
+| Crawl | Noise | Wrong, with a normal | Wrong, by height | Wrong either way, if within 2 m | Wrong either way, if 1.2 m wide with 121 points |
+|-|-|-|-|-|-|
+| Level | 1 cm | 0 | 0 | 0 | 0 |
+| Level | 2 cm | 0.01% | 0 | 0 | 0 |
+| Level | 3 cm | 0.4% | 0 | 0 | 0 |
+| Level | 5 cm | 4.5% | 0 | 0.005% | 0 |
+| 3% grade | 1 cm | 0 | 0.04% | 0 | 0 |
+| 3% grade | 2 cm | 0.01% | 1.1% | 0 | 0 |
+| 3% grade | 3 cm | 0.4% | 2.4% | 0 | 0.02% |
+| 3% grade | 5 cm | 4.6% | 3.0% | 0.01% | 0.4% |
+| 10% grade | 2 cm | 0.01% | 1.2% | 0 | 0 |
+| 10% grade | 5 cm | 4.6% | 4.9% | 0.01% | 0.3% |
+
+To get fewer wrong names, or to find them:
+- Set stations closer together, and describe each patch from the nearest one that saw it.
+- Group the points into wider patches, which roughness tilts less.
+- In a level passage, distrust a ceiling whose center is lower than its station, and a floor whose
+  center is higher. On a grade either can be right, so compare a far patch with its neighbors, or
+  with the line from one station to the next.
+
 ## Speed
 Labeling a made-up survey of half a million patches and 17 million points takes about 9 ms on four
 cores of a 2.1 GHz Xeon with AVX-512, where only reading its points from memory takes 6 to 7 ms. It
@@ -250,8 +283,9 @@ proofs wouldn't notice a slip there that swapped floors and ceilings.
 - That centers, angles and normals are the right ones, and are finite, that a dip or a plunge is
   from 0 to 90, and which stations are too near. They agree with a second plain version
   (tests/plain_geometry.stet), directions to within 1e-12 away from the special cases for bearings.
-- That a surface seen from above is never a ceiling, nor one seen from below a floor. A station
-  that's within rounding of the plane is on neither side.
+- That a surface seen from above its plane is never a ceiling, nor one seen from below a floor. A
+  station that's within rounding of the plane is on neither side. That's the plane that fits the
+  points, which on rough rock may not be the true surface.
 - That moving or turning a patch with its station carries its center, plane, normal and axis along.
 
 test/half_million.sh also checks the optimized builds, with and without AVX-512. Each patch's

@@ -358,3 +358,13 @@ test "a station that's right on a slope's plane names it by height" (steps: i8, 
 
   expect has_no_normal(describe(slope, station), name)
 }
+
+test "a far patch that tilts away is a ceiling below its station, or unnamed if it tilts less" {
+  origin = (0.0, 0.0, 0.0)
+  length = 1.0.hypot(0.06)
+  steeper = [-0.5, 0.5].flat_map(y => [(9.5, y, -0.17), (10.5, y, -0.23)])
+  expect faces(describe(steeper, origin), :ceiling, (-0.06 / length, 0.0, -1.0 / length))
+
+  gentler = [-0.5, 0.5].flat_map(y => [(9.5, y, -0.185), (10.5, y, -0.215)])
+  expect has_no_normal(describe(gentler, origin), :floor_or_ceiling)
+}
