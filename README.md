@@ -53,6 +53,12 @@ n - 1). One is *large* if it's at least a tenth of the largest.
 
 An undecidable patch gets the first reason that applies, and zeros for its eigenvalues.
 
+**Every point counts, so take out strays and dropped returns first.** One stray shot can change a
+patch's label, and its center, plane and axis with it, and nothing in the answer warns you. A level
+grid of 6 by 6 points, 0.1 m apart, is a wall. Add one point 1.5 m over its middle, as a dropped
+return with a range of zero would from a station there, and it's rubble. Add one level with it and
+3.5 m past its edge instead, as a shot through a gap would, and it's a ridge.
+
 **Labels from under about a dozen points are unreliable.** Four points are enough to get one, and
 copies of a point count. But points from a solid cube are labeled rubble only 17% of the time if
 there are 4, 82% with 8, and 98% with 12. The rest are mostly called walls.
@@ -292,7 +298,8 @@ test/half_million.sh also checks the optimized builds, with and without AVX-512.
 answers from both calls are compared with the plain versions, and with its own answers when alone.
 It has two surveys of half a million patches, one of 200,000 awkward ones (with NaNs, infinities,
 far strays, repeated points, and spreads in and out of range), and three with huge patches, alone
-or among small ones.
+or among small ones. For a patch with a stray, that only shows that the arithmetic is right. The
+stray still counts, and can change the label.
 
 test/node.sh runs this page's `describeInPieces` under Node, on a small heap, and compares its
 answers with those of one call. slow/node_half_million.sh runs it on half a million patches.

@@ -368,3 +368,14 @@ test "a far patch that tilts away is a ceiling below its station, or unnamed if 
   gentler = [-0.5, 0.5].flat_map(y => [(9.5, y, -0.185), (10.5, y, -0.215)])
   expect has_no_normal(describe(gentler, origin), :floor_or_ceiling)
 }
+
+test "every point counts, so one stray shot turns a floor into rubble or a ridge" {
+  grid: List<Triple> = List.filled_by(36, i => (0.1 * F64(i % 6), 0.1 * F64(i / 6), 0.0))
+  station = (0.25, 0.25, 1.5)
+  expect faces(describe(grid, station), :floor, (0.0, 0.0, 1.0))
+  expect describe(grid + [station], station).label == :rubble
+
+  found = describe(grid + [(4.0, 0.25, 0.0)], station)
+  expect found.label == :ridge
+  expect found.axis is some(axis) and is_angle(axis.plunge, 0.0) and is_angle(axis.trend, 90.0)
+}
