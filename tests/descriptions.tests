@@ -379,3 +379,25 @@ test "every point counts, so one stray shot turns a floor into rubble or a ridge
   expect found.label == :ridge
   expect found.axis is some(axis) and is_angle(axis.plunge, 0.0) and is_angle(axis.trend, 90.0)
 }
+
+test "a ramp of one in one at map coordinates is a side that dips exactly 45" {
+  (north, height) = each((5_123_456.7, 0.7), (5_123_456.6, 0.6))
+  ramp = [(5_123_456.0, 0.0), (north, height)].flat_map(((y, z)) => [
+    (412_345.0, y, z),
+    (412_346.0, y, z),
+  ])
+  expect describe(ramp, (412_345.0, 5_123_456.0, 5.0)).plane is some(plane)
+    and plane.name == :side
+    and plane.dip == 45.0
+    and is_angle(plane.dip_direction, 180.0)
+}
+
+test "a dip that's a hair under 45 is given as 45, and its normal stays as measured" {
+  (height, name, dip, margin) =
+    each((0.99999999, PlaneName.side, 45.0, 0.0), (0.9999999, PlaneName.floor, 44.9999971, 5e-8))
+
+  ramp: List<Triple> = [(0.0, 0.0, 0.0), (1.0, 0.0, 0.0), (0.0, 1.0, height), (1.0, 1.0, height)]
+  (found, length) = (describe(ramp, (0.0, 0.0, 5.0)), 1.0.hypot(height))
+  expect found.plane is some(plane) and plane.dip.is_near(dip, margin)
+  expect faces(found, name, (0.0, -height / length, 1.0 / length))
+}
