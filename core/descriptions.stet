@@ -186,6 +186,7 @@ spec fn axis_fits(axis: Axis) -> Bool {
 spec fn Plane.fits(self) -> Bool {
   is_bearing(@dip_direction, has_two: @dip >= 90.0 - 1e-6, has_none: @dip <= 1e-6)
     and (@name is :side) == (@dip >= 45.0)
+    and (@dip == 45.0 or not (@dip - 45.0).abs() <= 1e-6)
     and match @name {
       :side => true
       :floor => @normal is none or (@normal is some(normal) and normal.z > 0.0)

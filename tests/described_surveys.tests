@@ -138,3 +138,48 @@ test "a sloping crawl's floor is never a ceiling, nor its roof a floor" (seed: u
     expect names[1] is some(:ceiling | :floor_or_ceiling)
   }
 }
+
+// Returns a place on the map, in whole centimeters. Northings go up to 10,000 km.
+fn map_place(edit rng: Rng) -> [Int; 3] {
+  [rng.below(100_000_000), rng.below(1_000_000_000), rng.between(-200_000, 500_000)]
+}
+
+// The level steps that are a whole number long, with their lengths.
+const whole_steps = [(1, 0, 1), (0, 1, 1), (3, 4, 5), (4, 3, 5), (5, 12, 13), (12, 5, 13)]
+
+test "a ramp of one in one that's 10 cm across or more is a side, anywhere on the map" (seed: u64) {
+  var rng = random.new(seed)
+  for (east, north, length) in whole_steps {
+    (place, sign) = (map_place(edit rng), [1, -1][rng.below(2)])
+    (steps, side) = (10.ceil_div(length) + rng.below([1, 30][rng.below(2)]), rng.between(2, 6))
+    ramp = List.filled_by(side * side, i => {
+      (up, along) = (steps * (i % side), steps * (i / side))
+      Point {
+        x: F64(place[0] + east * up - north * along) / 100.0,
+        y: F64(place[1] + north * up + east * along) / 100.0,
+        z: F64(place[2] + sign * length * up) / 100.0,
+      }
+    })
+
+    expect describe(ramp, awkward.station(ramp, edit rng)).plane is some(plane)
+      and plane.name == :side
+      and plane.dip == 45.0
+  }
+}
+
+test "walls and ridges within a few millionths of a degree of 45 are described rightly" (
+  seed: u64,
+) {
+  var rng = random.new(seed)
+  patches = List.filled_by(20, i => {
+    (slope, bearing) = (45.0 + 1e-6 * rng.normal(), 360.0 * rng.float())
+    (down, level) = (downward(slope, bearing), downward(0.0, bearing + 90.0))
+    width = if i % 2 == 0 { 1.0 } else { 0.0 }
+    List.filled_by(rng.between(4, 40), _ => {
+      (a, b) = (rng.normal(), width * rng.normal())
+      Point { x: a * down[0] + b * level[0], y: a * down[1] + b * level[1], z: a * down[2] }
+    })
+  })
+
+  check(patches, patches.map(patch => awkward.station(patch, edit rng)))
+}

@@ -131,7 +131,13 @@ fn is_axis(axis: Axis, wanted: Vector) -> Bool {
 pub fn pole(dip: F64, dip_direction: F64) -> Vector { downward(dip - 90.0, dip_direction) }
 
 fn is_plane(plane: Plane, shortest: Vector) -> Bool {
-  (dip, direction) = (plane.dip, plane.dip_direction)
+  // A dip within a millionth of a degree of 45 is given as 45. Right at that limit, either will do.
+  measured = shortest[0].hypot(shortest[1]).atan2(shortest[2].abs()).to_degrees()
+  (gap, rounding) = ((measured - 45.0).abs(), 1e-12.to_degrees())
+  if gap < 1e-6 - rounding and plane.dip != 45.0 { return false }
+
+  dip = if gap <= 1e-6 + rounding and plane.dip == 45.0 { measured } else { plane.dip }
+  direction = plane.dip_direction
   0.0 <= dip <= 90.0
     and is_bearing(direction, has_two: dip >= 90.0 - 1e-6, has_none: dip <= 1e-6)
     and are_parallel(pole(dip, direction), shortest, margin(dip, direction))
