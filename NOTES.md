@@ -27,8 +27,6 @@ None.
 ## Other rules
 - A dip or a plunge within a millionth of a degree of level or vertical is given as it was measured.
   Only its bearing is affected.
-- A dip within 1e-12 of 45 is given as 45, so that rounding doesn't turn a ramp of exactly one in
-  one into a floor.
 - A station's side and height are judged from the mean of the points before that's rounded to a map
   coordinate. That only shows if a patch is as small as the last digit of its coordinates.
 - A station that's right on a sloping plane is on neither side, so its height names the plane. To

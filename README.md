@@ -123,6 +123,12 @@ doesn't apply is `none`, and every number that's given is finite.
 | `plane.normal` | A plane, unless its station isn't finite or is too near it | The unit vector square to the plane, on the station's side |
 | `plane.name` | Every plane | `side` if it dips 45 or more. Otherwise `floor` if its normal points upward, and `ceiling` if downward. With no normal, it goes by height |
 
+A dip within a millionth of a degree of 45 is given as exactly 45, and so is a side. Its normal and
+dip direction stay as measured, and so does any plunge. That keeps a ramp of one in one a side at
+map coordinates, which an F64 rounds by up to a billionth of a meter. But at such coordinates, a
+patch that's only a few centimeters across can still fall either way. That was seen at 1 cm across
+with a northing of 5,000 km, and at 3 cm with one of 9,000 km.
+
 A station is too near if its distance from the plane is under a thirtieth of the larger of two
 lengths: its distance from the center, and the square root of the largest eigenvalue.
 
@@ -266,6 +272,7 @@ rotation and for when to stop. A change to the arithmetic has to be made in the 
   finite gives no normal, and never makes a plane a floor or a ceiling.
 - A plane is a side exactly when its `dip` is 45 or more. Otherwise, if it has a normal, it's a
   floor if that points upward, and a ceiling if not.
+- No `dip` is within a millionth of a degree of 45, unless it's exactly 45.
 - A bearing is from 0 up to 360. It's under 180 for a vertical wall or a level ridge, and 0 for a
   level wall or a vertical ridge. It's never NaN, but only because the last step turns any such
   number into zero.
@@ -288,7 +295,10 @@ proofs wouldn't notice a slip there that swapped floors and ceilings.
   its coordinates, so the boundary is as wide as that rounding is beside the patch's size.
 - That centers, angles and normals are the right ones, and are finite, that a dip or a plunge is
   from 0 to 90, and which stations are too near. They agree with a second plain version
-  (tests/plain_geometry.stet), directions to within 1e-12 away from the special cases for bearings.
+  (tests/plain_geometry.stet), directions to within 1e-12 away from the special cases for bearings
+  and for a dip of 45.
+- That a ramp of one in one is a side at map coordinates. That's tested on square patches from 10 cm
+  across, with northings up to 10,000 km.
 - That a surface seen from above its plane is never a ceiling, nor one seen from below a floor. A
   station that's within rounding of the plane is on neither side. That's the plane that fits the
   points, which on rough rock may not be the true surface.

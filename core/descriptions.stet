@@ -38,6 +38,10 @@ pub type PlaneName = side | floor | ceiling | floor_or_ceiling
 // A plane that dips this many degrees or more is a side.
 const side_dip = 45.0
 
+// A dip that's within this many degrees of `side_dip` is given as exactly that. Rounding to map
+// coordinates can tilt a ramp of one in one either way, and it has to be a side.
+const side_tolerance = 1e-6
+
 // A station is too near a plane to tell if its distance from the center, or the patch's size, is
 // over this many times its distance from the plane.
 const nearness_ratio = 30.0
@@ -90,9 +94,7 @@ fn Plane.of(station: Point, pole: Vec3<F64>, moments: Moments, largest: F64) -> 
 
   (measured, dip_direction) = dip_of(pole)
   normal = normal_toward(station, pole, moments, largest)
-
-  // Rounding can leave a ramp of exactly one in one just under the limit, and it has to be a side.
-  dip = if measured.is_near(side_dip, 1e-12) { side_dip } else { measured }
+  dip = if measured.is_near(side_dip, side_tolerance) { side_dip } else { measured }
   name: PlaneName = if dip >= side_dip {
     :side
   } else if normal is some(facing) {

@@ -240,10 +240,18 @@ test "a steep wall is a side, with or without a normal" {
   expect faces(describe(upright, (-3.0, 1.0, 1.0)), :side, (-1.0, 0.0, 0.0))
 }
 
-test "a wall becomes a side at a dip of 45" {
-  (dip, name) = each((45.0 - 1e-9, PlaneName.floor), (45.0 + 1e-9, PlaneName.side))
+test "a wall becomes a side a millionth of a degree under 45, and is given as 45 that far each way" {
+  (dip, name, given) = each(
+    (45.0 - 1e-6 - 1e-9, PlaneName.floor, 45.0 - 1e-6 - 1e-9),
+    (45.0 - 1e-6 + 1e-9, PlaneName.side, 45.0),
+    (45.0 - 1e-9, PlaneName.side, 45.0),
+    (45.0 + 1e-9, PlaneName.side, 45.0),
+    (45.0 + 1e-6 - 1e-9, PlaneName.side, 45.0),
+    (45.0 + 1e-6 + 1e-9, PlaneName.side, 45.0 + 1e-6 + 1e-9),
+  )
+
   found = describe(rectangle(dip, each(0.0, 100.0, 225.0)), (0.0, 0.0, 9.0))
-  expect found.plane?.name == name
+  expect found.plane is some(plane) and plane.name == name and plane.dip.is_near(given, 1e-12)
 }
 
 test "a ramp that rises one in one is a side" {
