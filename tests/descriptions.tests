@@ -409,3 +409,29 @@ test "a dip that's a hair under 45 is given as 45, and its normal stays as measu
   expect found.plane is some(plane) and plane.dip.is_near(dip, margin)
   expect faces(found, name, (0.0, -height / length, 1.0 / length))
 }
+
+// These lie on z = (3x + y) / 8 and z = -(5x + 8y) / 16.
+const gentle: List<Triple> = [
+  (0.0, 0.0, 0.0),
+  (3.0, 0.0, 1.125),
+  (0.0, 2.0, 0.25),
+  (3.0, 2.0, 1.375),
+]
+
+const skewed: List<Triple> = [
+  (0.0, 1.0, -0.5),
+  (-3.0, 0.0, 0.9375),
+  (-4.0, 1.0, 0.75),
+  (-1.0, 0.0, 0.3125),
+]
+
+test "a station that's on a slope's plane, far along it, names it by height" {
+  expect has_no_normal(describe(gentle, (537.0, -1606.0, 0.625)), :ceiling)
+  expect has_no_normal(describe(skewed, (797.0, -499.0, 0.4375)), :floor)
+}
+
+test "a far station that's a little off a slope's plane is on that side of it" {
+  expect has_no_normal(describe(gentle, (537.0, -1606.0, 0.624)), :ceiling)
+  expect has_no_normal(describe(gentle, (537.0, -1606.0, 0.626)), :floor_or_ceiling)
+  expect has_no_normal(describe(slope, (-38.0, 2.5, 31.0)), :floor_or_ceiling)
+}
