@@ -198,7 +198,7 @@ spec fn Plane.fits(self) -> Bool {
 }
 
 // Height names a plane exactly when its station is finite, is far enough above or below its center,
-// and isn't on the other side of the plane. All the lengths here are quartered.
+// and is on that side of the plane or on the plane itself. All the lengths here are quartered.
 spec fn height_fits(
   name: PlaneName,
   station: Point,
@@ -209,9 +209,10 @@ spec fn height_fits(
   is_station_finite = station.x.is_finite() and station.y.is_finite() and station.z.is_finite()
   (sight, least) = (quarter_sight(moments, station), 0.25 * largest.sqrt() / 30.0)
   up = if pole.z < 0.0 { -pole } else { pole }
-  (above, rounding) = (up.dot(sight), 1e-12 * sight.z.abs())
-  is_floor = is_station_finite and sight.z >= least and above >= -rounding
-  is_ceiling = is_station_finite and sight.z <= -least and above <= rounding
+  (above, distance) = (up.dot(sight), sight.x.hypot(sight.y).hypot(sight.z))
+  is_on_plane = above.abs() <= 1e-12 * distance
+  is_floor = is_station_finite and sight.z >= least and (above > 0.0 or is_on_plane)
+  is_ceiling = is_station_finite and sight.z <= -least and (above < 0.0 or is_on_plane)
 
   match name {
     :side => false

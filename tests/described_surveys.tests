@@ -183,3 +183,39 @@ test "walls and ridges within a few millionths of a degree of 45 are described r
 
   check(patches, patches.map(patch => awkward.station(patch, edit rng)))
 }
+
+// Returns a point that's `lift` over the plane that has this gradient and goes through the origin.
+fn over(gradient: (F64, F64), x: Int, y: Int, lift: F64 = 0.0) -> Point {
+  Point { x: F64(x), y: F64(y), z: gradient.0 * F64(x) + gradient.1 * F64(y) + lift }
+}
+
+// An F64 holds all these coordinates exactly, so it's known which side the station is on, however
+// far it is along the plane's level line.
+test "height names any slope that its station is on, and none that it's behind" (seed: u64) {
+  var rng = random.new(seed)
+  for _ in 0..20 {
+    (east, north) = (rng.between(-11, 11), rng.between(-11, 11))
+    gradient = (F64(east) / 16.0, F64(north) / 16.0)
+    patch = List.filled_by(rng.between(4, 40), _ => over(gradient, rng.below(9), rng.below(9)))
+
+    along = 1000 + rng.below(1 << rng.below(27))
+    (x, y) = (north * along + rng.between(-20, 20), -east * along + rng.between(-20, 20))
+    for lift in [0.0, 1.0 / 256.0, -1.0 / 256.0] {
+      station = over(gradient, x, y, lift)
+      found = describe(patch, station)
+      (plane, center) = (found.plane else continue, found.center else continue)
+      (rise, least) = (station.z - center.z, found.eigenvalues.largest.sqrt() / 30.0)
+      if rise.abs() < 1.001 * least { continue }
+
+      name: PlaneName = if rise * lift < 0.0 {
+        :floor_or_ceiling
+      } else if rise > 0.0 {
+        :floor
+      } else {
+        :ceiling
+      }
+
+      expect plane.name == name and plane.normal is none
+    }
+  }
+}

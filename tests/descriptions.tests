@@ -435,3 +435,14 @@ test "a far station that's a little off a slope's plane is on that side of it" {
   expect has_no_normal(describe(gentle, (537.0, -1606.0, 0.626)), :floor_or_ceiling)
   expect has_no_normal(describe(slope, (-38.0, 2.5, 31.0)), :floor_or_ceiling)
 }
+
+// The station is 3 higher or lower than the center, and `gap` behind the plane.
+test "a station is on the plane up to 1e-12 of its distance from the center, at any scale" {
+  (sign, name) = each((1.0, PlaneName.floor), (-1.0, PlaneName.ceiling))
+  (share, wanted) = each((0.99e-12, name), (1.01e-12, PlaneName.floor_or_ceiling))
+  (unit, along) = (2.0.powi(each(-480, 0, 478)), each(0.0, 1e6, 1e12))
+  gap = share * along.hypot(5.0)
+  (x, y, z) = (2.0 - sign * (4.0 + gap / 0.6), 2.5 + along, 1.5 + sign * 3.0)
+  patch = slope.map(at => (unit * at.0, unit * at.1, unit * at.2))
+  expect has_no_normal(describe(patch, (unit * x, unit * y, unit * z)), wanted)
+}

@@ -65,18 +65,20 @@ fn names_by_height(station: Point, patch: [Point], square: Vector, size: F64) ->
   if listed(station).any(value => not value.is_finite()) { return [:floor_or_ceiling] }
 
   rise = from_center(patch, station)[2] / size
-  above =
-    clearance_of(station, patch, if square[2] > 0.0 { square } else { opposite(square) }, size)
+  up = if square[2] > 0.0 { square } else { opposite(square) }
   [-1e-12, 1e-12].map(rounding => {
     if rise.abs() < 1.0 / 30.0 + rounding { return PlaneName.floor_or_ceiling }
 
+    // With no size, this is a share of the station's distance from the center alone.
+    above = clearance_of(station, patch, up, size: 0.0)
+    is_on_plane = above.abs() <= 1e-12 - rounding / 10.0
     (name, is_seen_from_behind) = if rise > 0.0 {
-      (PlaneName.floor, above < rounding)
+      (PlaneName.floor, above < 0.0)
     } else {
-      (PlaneName.ceiling, above > -rounding)
+      (PlaneName.ceiling, above > 0.0)
     }
 
-    if is_seen_from_behind { :floor_or_ceiling } else { name }
+    if is_seen_from_behind and not is_on_plane { :floor_or_ceiling } else { name }
   })
 }
 
