@@ -17,7 +17,7 @@ None.
    station never disturbs its neighbors.
 7. Both calls give a patch exactly the same label and eigenvalues, whatever its station.
 8. A normal always points to its station's side. So a surface seen from above its plane is never a
-   ceiling, nor one seen from below a floor.
+   ceiling, nor one seen from below a floor. A station that's on the plane is on neither side.
 9. Every number that I'm given is finite, and I can tell what's absent from a zero.
 10. Going by height only ever changes a name that would be floor or ceiling. It changes no other
     part of an answer, so a plane that's named this way has no normal.
@@ -29,6 +29,3 @@ None.
   Only its bearing is affected.
 - A station's side and height are judged from the mean of the points before that's rounded to a map
   coordinate. That only shows if a patch is as small as the last digit of its coordinates.
-- A station that's right on a sloping plane is on neither side, so its height names the plane. To
-  allow for rounding, it's on the plane if its distance from it is at most 1e-12 of the difference
-  between its height and the center's.

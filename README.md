@@ -142,6 +142,9 @@ far off the station is. It still has no normal, so you can tell how it got its n
   goes downhill, the roof ahead is lower than the instrument, and that doesn't make it a floor. This
   can also happen to a rough patch in a level crawl, if its plane is tilted enough.
 
+A station is on the plane if its distance from it is at most 1e-12 of its distance from the center.
+It's then on neither side, so that last case doesn't apply.
+
 A vertical wall or a level ridge has two bearings, and gets the one under 180. A level wall or a
 vertical ridge has none, and gets 0. Level and vertical mean within a millionth of a degree. A
 bearing that close below 360 is given as 0, as is one that close below 180 where there are two.
@@ -300,8 +303,8 @@ proofs wouldn't notice a slip there that swapped floors and ceilings.
 - That a ramp of one in one is a side at map coordinates. That's tested on square patches from 10 cm
   across, with northings up to 10,000 km.
 - That a surface seen from above its plane is never a ceiling, nor one seen from below a floor. A
-  station that's within rounding of the plane is on neither side. That's the plane that fits the
-  points, which on rough rock may not be the true surface.
+  station that's on the plane is on neither side. That's the plane that fits the points, which on
+  rough rock may not be the true surface.
 - That moving or turning a patch with its station carries its center, plane, normal and axis along.
 
 test/half_million.sh also checks the optimized builds, with and without AVX-512. Each patch's

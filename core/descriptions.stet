@@ -50,6 +50,10 @@ const nearness_ratio = 30.0
 // between that height and the center's.
 const height_ratio = 30.0
 
+// A station is on a plane if its distance from it is at most this share of its distance from the
+// center. Rounding tilts the plane, so what it costs grows with that distance.
+const on_plane_share = 1e-12
+
 // `surface` has to be this patch's label and eigenvalues.
 pub fn Description.of(patch: [Point], surface: Surface, station: Point) -> Description {
   require surface.label is :undecidable(_) or patch.size > 0
@@ -114,16 +118,20 @@ fn name_by_height(station: Point, pole: Vec3<F64>, moments: Moments, largest: F6
   least_rise = 0.25 * largest.sqrt() / height_ratio
 
   // Height misleads on a slope, where the roof downhill is lower than the station that's under it.
-  // So the station mustn't be on the wrong side of the plane, by more than rounding.
+  // So the station mustn't be on the wrong side of the plane.
   up = if pole.z < 0.0 { -pole } else { pole }
-  (clearance, rounding) = (up.dot(sight), 1e-12 * sight.z.abs())
-  if sight.z >= least_rise and clearance >= -rounding {
+  clearance = up.dot(sight)
+  if sight.z >= least_rise and (clearance > 0.0 or is_on_plane(clearance, sight)) {
     :floor
-  } else if sight.z <= -least_rise and clearance <= rounding {
+  } else if sight.z <= -least_rise and (clearance < 0.0 or is_on_plane(clearance, sight)) {
     :ceiling
   } else {
     :floor_or_ceiling
   }
+}
+
+fn is_on_plane(clearance: F64, sight: Vec3<F64>) -> Bool {
+  clearance.abs() <= on_plane_share * length_of(sight)
 }
 
 // Returns the pole or its opposite, whichever is on the station's side, if that can be told.
@@ -138,7 +146,7 @@ fn normal_toward(station: Point, pole: Vec3<F64>, moments: Moments, largest: F64
   if not is_finite(station) { return none }
 
   sight = quarter_sight(moments, station)
-  reach = max(sight.x.hypot(sight.y).hypot(sight.z), 0.25 * largest.sqrt())
+  reach = max(length_of(sight), 0.25 * largest.sqrt())
 
   // Starting from zero turns any minus zero into plain zero.
   zero = Vec3<F64>.zero()
@@ -159,6 +167,9 @@ fn is_finite(point: Point) -> Bool {
 fn quarter_sight(moments: Moments, station: Point) -> Vec3<F64> {
   quarter(station) - quarter(moments.origin) - moments.offset.scale(0.25)
 }
+
+// Unlike `Vec3.length`, this has no squares that could overflow or vanish.
+fn length_of(way: Vec3<F64>) -> F64 { way.x.hypot(way.y).hypot(way.z) }
 
 fn quarter(point: Point) -> Vec3<F64> { vec3(point.x, point.y, point.z).scale(0.25) }
 
