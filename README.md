@@ -214,7 +214,7 @@ bytes for each point and 1 KB for each patch. Node 22's default heap is 4 GB, or
 machine. With nothing else in it, **the limit for one call is about 450,000 patches of 36 points.**
 
 So hand in a large survey in pieces. It gets exactly the answers that it would get whole, and the
-heap only has to hold your own points and the answers. Build the package with
+heap only has to hold your own points, the answers and one piece. Build the package with
 `stet release cavesurface.stet --lib js -o dist`, and call this in place of `describePatches`:
 
 ```js
@@ -315,4 +315,5 @@ or among small ones. For a patch with a stray, that only shows that the arithmet
 stray still counts, and can change the label.
 
 test/node.sh runs this page's `describeInPieces` under Node, on a small heap, and compares its
-answers with those of one call. slow/node_half_million.sh runs it on half a million patches.
+answers with those of one call. slow/node_half_million.sh runs it on half a million patches. The
+proofs don't cover that function, or the generated JavaScript.
