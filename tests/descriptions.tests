@@ -1,8 +1,10 @@
 // Tests `describe_patches` on patches whose answers were worked out by hand.
 
-import cavesurface { Description, PlaneName, Point, StationMismatch, describe_patches }
+import cavesurface {
+  Description, Eigenvalues, PlaneName, Point, Reason, StationMismatch, describe_patches,
+}
 import ./plain
-import ./plain_geometry { downward }
+import ./plain_geometry { are_near, downward }
 
 type Triple = (F64, F64, F64)
 
@@ -445,4 +447,81 @@ test "a station is on the plane up to 1e-12 of its distance from the center, at 
   (x, y, z) = (2.0 - sign * (4.0 + gap / 0.6), 2.5 + along, 1.5 + sign * 3.0)
   patch = slope.map(at => (unit * at.0, unit * at.1, unit * at.2))
   expect has_no_normal(describe(patch, (unit * x, unit * y, unit * z)), wanted)
+}
+
+test "copies of a point count toward the center" {
+  patch = [(0.0, 0.0, 0.0), (0.0, 0.0, 0.0), (2.0, 0.0, 0.0), (0.0, 2.0, 0.0)]
+  found = describe(patch, (0.0, 0.0, 3.0))
+  expect found.label == :wall and plain.agree(plain.listed(found.eigenvalues), [1.0, 0.5, 0.0])
+  expect has_center(found, (0.5, 0.5, 0.0))
+  expect dips(found, 0.0, 0.0) and faces(found, :floor, (0.0, 0.0, 1.0))
+}
+
+fn dips(found: Description, dip: F64, direction: F64) -> Bool {
+  found.plane is some(plane)
+    and is_angle(plane.dip, dip)
+    and is_angle(plane.dip_direction, direction)
+}
+
+test "a slope that's square to no axis has opposite normals from above and from below" {
+  (sign, name) = each((1.0, PlaneName.floor), (-1.0, PlaneName.ceiling))
+  patch = [(0.0, 0.0, 0.0), (3.0, 0.0, -1.0), (0.0, 2.0, -1.0), (3.0, 2.0, -2.0)]
+  found = describe(patch, (0.0, 0.0, sign * 7.0))
+  expect has_center(found, (1.5, 1.0, -1.0)) and dips(found, 31.0027, 33.6901)
+  expect faces(found, name, (sign * 2.0 / 7.0, sign * 3.0 / 7.0, sign * 6.0 / 7.0))
+}
+
+test "a steep wall is a side where it overhangs, and from its own center" {
+  patch = [(0.0, 0.0, 0.0), (6.0, 8.0, 0.0), (4.0, -3.0, 12.0), (10.0, 5.0, 12.0)]
+  found = describe(patch, (20.0, -10.0, 6.0))
+  expect plain.agree(plain.listed(found.eigenvalues), [42.25, 25.0, 0.0])
+  expect has_center(found, (5.0, 2.5, 6.0)) and dips(found, 67.3801, 306.8699)
+  expect faces(found, :side, (48.0 / 65.0, -36.0 / 65.0, -25.0 / 65.0))
+  expect has_no_normal(describe(patch, (5.0, 2.5, 6.0)), :side)
+}
+
+test "a far point counts the same whether it comes first or last" {
+  var patch = List.filled(25, (0.0, 0.0, 0.0))
+  patch[each(0, 24)] = (0.0, 30.0, 40.0)
+  found = describe(patch, (1.0, 1.0, 2.0))
+  expect found.label == :ridge and plain.agree(plain.listed(found.eigenvalues), [96.0, 0.0, 0.0])
+  expect has_center(found, (0.0, 1.2, 1.6))
+  expect found.axis is some(axis) and is_angle(axis.plunge, 53.1301) and is_angle(axis.trend, 180.0)
+}
+
+test "a plunge is never given as 45 for being near it" {
+  found = describe(line((0.0, 1.0, -0.99999999)), (1.0, 1.0, 2.0))
+  expect found.label == :ridge
+  expect found.axis is some(axis) and axis.plunge.is_near(44.9999997, 5e-8) and axis.trend == 0.0
+}
+
+test "each kind of undecidable patch gets only its reason, and leaves a floor beside it alone" {
+  copies = List.filled(4, (1.0, 2.0, 3.0))
+  with_nan = square[..3] + [(2.0, 2.0, F64.nan())]
+  huge = square.map(((x, y, z)) => (1e200 * x, 1e200 * y, z))
+  points = (copies + with_nan + huge + square).map(at => point(at))
+  found = describe_patches(points, [0, 4, 4, 4, 4], [point((1.0, 1.0, 2.0)); 5])
+  expect found.size == 5
+
+  eigenvalues = Eigenvalues { largest: 0.0, middle: 0.0, smallest: 0.0 }
+  for i, reason in [Reason.too_few_points, :no_spread, :not_finite, :out_of_range] {
+    expect found[i] == Description { label: :undecidable(reason), eigenvalues }
+  }
+
+  expect has_center(found[4], (1.0, 1.0, 0.0)) and faces(found[4], :floor, (0.0, 0.0, 1.0))
+}
+
+test "four corners of a cube can be rubble, or a floor with a normal" {
+  station = (1.0, 1.0, 9.0)
+  rubble = describe([(0.0, 0.0, 0.0), (2.0, 2.0, 0.0), (2.0, 0.0, 2.0), (0.0, 2.0, 2.0)], station)
+  expect rubble.label == :rubble and plain.agree(plain.listed(rubble.eigenvalues), [1.0, 1.0, 1.0])
+  expect has_center(rubble, (1.0, 1.0, 1.0)) and has_only_a_center(rubble)
+
+  wall = describe([(0.0, 0.0, 0.0), (2.0, 0.0, 0.0), (0.0, 2.0, 0.0), (2.0, 2.0, 2.0)], station)
+  expect wall.label == :wall and dips(wall, 39.9875, 225.0)
+  expect are_near(plain.listed(wall.eigenvalues), [1.5931, 1.0, 0.1569], 5e-5)
+  expect wall.plane is some(plane)
+    and plane.name == :floor
+    and plane.normal is some(normal)
+    and are_near([normal.x, normal.y, normal.z], [-0.4544, -0.4544, 0.7662], 5e-5)
 }
