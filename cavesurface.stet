@@ -7,14 +7,15 @@ must not panic
 
 import parallel
 import ./core/axes
-import ./core/covariance { Patches, Totals, are_all_the_same, are_finite, covariances, matrix_of }
+import ./core/covariance { Patches, Totals, covariances, matrix_of }
 import ./core/descriptions
 import ./core/jacobi { Solver, lanes }
 import ./core/labels { label_fits }
 import ./core/plan { Plan, RunSize, patch_starts }
+import ./core/points { are_all_the_same, are_finite, is_finite }
 
 pub type SizeMismatch = plan.SizeMismatch
-pub type Point = covariance.Point
+pub type Point = points.Point
 pub type Label = labels.Label
 pub type Reason = labels.Reason
 pub type Eigenvalues = labels.Eigenvalues
@@ -230,7 +231,7 @@ fn diagnose(patch: [Point]) -> Reason {
 
   claim result == reason_for(patch)
 
-  if not patch.all(point => point.x.is_finite() and point.y.is_finite() and point.z.is_finite()) {
+  if not patch.all(point => is_finite(point)) {
     :not_finite
   } else if patch.all(point => point == patch[0]) {
     :no_spread

@@ -6,9 +6,7 @@ part covariance_model, covariance_laws
 import masks
 import vectors { Vec3, vec3 }
 import ./jacobi { LaneMatrix, Matrices, Row, lanes, zeros }
-
-// A survey point. All three coordinates have to be in the same unit.
-pub data Point { x: F64, y: F64, z: F64 }
+import ./points { Point, are_all_the_same, are_finite, has_finite_coordinates }
 
 // Which of a survey's points each lane's patch has. Only the first `count` lanes are used.
 pub data Patches {

@@ -3,20 +3,6 @@
 
 part of covariance
 
-pub spec fn are_finite(patch: [Point]) -> Bool {
-  every point in patch { is_finite(point) }
-}
-
-spec fn is_finite(point: Point) -> Bool {
-  point.x.is_finite() and point.y.is_finite() and point.z.is_finite()
-}
-
-pub spec fn are_all_the_same(patch: [Point]) -> Bool {
-  every point in patch {
-    point.x == patch[0].x and point.y == patch[0].y and point.z == patch[0].z
-  }
-}
-
 // Every offset from the first point is exactly zero, so no rounding can make a spread of it.
 pub proof fn no_spread_gives_zero(patch: [Point]) {
   require 0 < patch.size <= 1 << 56
@@ -117,7 +103,9 @@ proof fn finite_trace_has_finite_sums(sums: LaneSums, count: Size) {
 }
 
 proof fn finite_offset_has_finite_point(sums: LaneSums, point: Point, origin: Point) {
-  claim if sums.plus(offset_of(point, origin)).is_finite() { sums.is_finite() and is_finite(point) }
+  claim if sums.plus(offset_of(point, origin)).is_finite() {
+    sums.is_finite() and has_finite_coordinates(point)
+  }
 }
 
 proof fn finite_blocks_have_finite_points(patch: [Point], origin: Point, count: Int) {
@@ -140,7 +128,7 @@ proof fn finite_parts_have_finite_points(patch: [Point], origin: Point, count: I
   claim are_finite(patch[..count])
 
   start = max(count - width, 0)
-  prove every i in start..count { is_finite(patch[i]) } by {
+  prove every i in start..count { has_finite_coordinates(patch[i]) } by {
     prove part_of(patch, origin, i - start, count).is_finite()
     if start > 0 {
       finite_offset_has_finite_point(part_of(patch, origin, i - start, start), patch[i], origin)

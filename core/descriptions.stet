@@ -2,8 +2,9 @@
 
 import vectors { Vec3, vec3 }
 import ./axes { Axis, dip_of, principal_axis }
-import ./covariance { Moments, Point }
+import ./covariance { Moments }
 import ./labels { Eigenvalues, Label, Surface }
+import ./points { Point, has_finite_coordinates, is_finite }
 
 // The whole answer for one patch. What doesn't apply to it is none.
 pub data Description {
@@ -82,7 +83,7 @@ fn has_clear_plane(values: Eigenvalues) -> Bool { not 2.0 * values.smallest > va
 // `pole` is a unit vector that's square to the plane, and may point either way.
 fn Plane.of(station: Point, pole: Vec3<F64>, moments: Moments, largest: F64) -> Plane {
   claim result.fits()
-  claim is_finite(station) or result.name is :side | :floor_or_ceiling
+  claim has_finite_coordinates(station) or result.name is :side | :floor_or_ceiling
 
   // Height decides just the names that nothing else does, and leaves the normal alone.
   claim identical(result.normal, normal_toward(station, pole, moments, largest))
@@ -137,8 +138,7 @@ fn is_on_plane(clearance: F64, sight: Vec3<F64>) -> Bool {
 // Returns the pole or its opposite, whichever is on the station's side, if that can be told.
 fn normal_toward(station: Point, pole: Vec3<F64>, moments: Moments, largest: F64) -> Direction? {
   // A normal needs a finite station, and never points away from it.
-  claim result is none
-    or (station.x.is_finite() and station.y.is_finite() and station.z.is_finite())
+  claim result is none or has_finite_coordinates(station)
   claim if result is some(normal) {
     vec3(normal.x, normal.y, normal.z).dot(quarter_sight(moments, station)) >= 0.0
   }
@@ -159,10 +159,6 @@ fn normal_toward(station: Point, pole: Vec3<F64>, moments: Moments, largest: F64
   none
 }
 
-fn is_finite(point: Point) -> Bool {
-  point.x.is_finite() and point.y.is_finite() and point.z.is_finite()
-}
-
 // Returns a quarter of the way from a patch's center to its station. The whole way could overflow.
 fn quarter_sight(moments: Moments, station: Point) -> Vec3<F64> {
   quarter(station) - quarter(moments.origin) - moments.offset.scale(0.25)
@@ -177,7 +173,6 @@ fn quarter(point: Point) -> Vec3<F64> { vec3(point.x, point.y, point.z).scale(0.
 // by the rules. Unless its station is finite, it has no normal, and isn't a floor or a ceiling.
 pub spec fn Description.fits(self, station: Point) -> Bool {
   is_unclear = 2.0 * @eigenvalues.smallest > @eigenvalues.middle
-  is_station_finite = station.x.is_finite() and station.y.is_finite() and station.z.is_finite()
 
   (@center is none) == (@label is :undecidable(_))
     and (@axis is not none) == (@label is :ridge)
@@ -185,7 +180,7 @@ pub spec fn Description.fits(self, station: Point) -> Bool {
     and (if @axis is some(axis) { axis_fits(axis) } else { true })
     and (if @plane is some(plane) {
       plane.fits()
-        and (is_station_finite
+        and (has_finite_coordinates(station)
           or (plane.normal is none and plane.name is :side | :floor_or_ceiling))
     } else {
       true
@@ -217,7 +212,7 @@ spec fn height_fits(
   moments: Moments,
   largest: F64,
 ) -> Bool {
-  is_station_finite = station.x.is_finite() and station.y.is_finite() and station.z.is_finite()
+  is_station_finite = has_finite_coordinates(station)
   (sight, least) = (quarter_sight(moments, station), 0.25 * largest.sqrt() / 30.0)
   up = if pole.z < 0.0 { -pole } else { pole }
   (above, distance) = (up.dot(sight), sight.x.hypot(sight.y).hypot(sight.z))
