@@ -24,9 +24,13 @@ fn longer(a: Vec3<F64>, b: Vec3<F64>) -> Vec3<F64> {
   if b.length_squared() > a.length_squared() { b } else { a }
 }
 
-// A slope that's this close to level or to vertical counts as that, and a bearing that's this close
-// below the end of its range counts as 0.
+// A slope that's this close to level or to vertical counts as that, a dip that's this close to
+// `side_dip` is given as exactly that, and a bearing that's this close below the end of its range
+// counts as 0.
 const tolerance = 1e-6
+
+// A plane that dips this much or more is a side.
+const side_dip = 45.0
 
 // How steep an axis is, from 0 (level) to 90, and the bearing in which it goes down.
 pub data Axis { plunge: F64, trend: F64 }
@@ -44,11 +48,16 @@ pub fn Axis.of(along: Vec3<F64>) -> Axis {
 pub fn dip_of(pole: Vec3<F64>) -> (F64, F64) {
   // The pole that points up leans toward the steepest way down.
   up = if pole.z < 0.0 { -pole } else { pole }
-  dip = up.xy().length().atan2(up.z.abs()).to_degrees()
+  measured = up.xy().length().atan2(up.z.abs()).to_degrees()
+
+  // Rounding to map coordinates can tilt a ramp of one in one either way, and it has to be a side.
+  dip = if measured.is_near(side_dip, tolerance) { side_dip } else { measured }
   if is_level(dip) { return (dip, 0.0) }
 
   (dip, bearing(up, if is_vertical(dip) { 180.0 } else { 360.0 }))
 }
+
+pub fn is_side(dip: F64) -> Bool { dip >= side_dip }
 
 fn is_level(slope: F64) -> Bool { slope <= tolerance }
 

@@ -1,7 +1,7 @@
 // Says where a labeled patch lies and which way it faces.
 
 import vectors { Vec3, vec3 }
-import ./axes { Axis, dip_of, principal_axis }
+import ./axes { Axis, dip_of, is_side, principal_axis }
 import ./covariance { Moments }
 import ./labels { Eigenvalues, Label, Surface }
 import ./points { Point, has_finite_coordinates, is_finite }
@@ -35,13 +35,6 @@ pub data Plane {
 pub data Direction { x: F64, y: F64, z: F64 }
 
 pub type PlaneName = side | floor | ceiling | floor_or_ceiling
-
-// A plane that dips this many degrees or more is a side.
-const side_dip = 45.0
-
-// A dip that's within this many degrees of `side_dip` is given as exactly that. Rounding to map
-// coordinates can tilt a ramp of one in one either way, and it has to be a side.
-const side_tolerance = 1e-6
 
 // A station is too near a plane to tell if its distance from the center, or the patch's size, is
 // over this many times its distance from the plane.
@@ -97,10 +90,9 @@ fn Plane.of(station: Point, pole: Vec3<F64>, moments: Moments, largest: F64) -> 
     not (result.name is :floor and rise < 0.0) and not (result.name is :ceiling and rise > 0.0)
   }
 
-  (measured, dip_direction) = dip_of(pole)
+  (dip, dip_direction) = dip_of(pole)
   normal = normal_toward(station, pole, moments, largest)
-  dip = if measured.is_near(side_dip, side_tolerance) { side_dip } else { measured }
-  name: PlaneName = if dip >= side_dip {
+  name: PlaneName = if is_side(dip) {
     :side
   } else if normal is some(facing) {
     if facing.z > 0.0 { :floor } else { :ceiling }
