@@ -12,6 +12,7 @@ import ./core/descriptions
 import ./core/jacobi { Solver, lanes }
 import ./core/labels { label_fits }
 import ./core/plan { Plan, RunSize, patch_starts }
+import ./core/planes
 import ./core/points { are_all_the_same, are_finite, is_finite }
 
 pub type SizeMismatch = plan.SizeMismatch
@@ -22,9 +23,9 @@ pub type Eigenvalues = labels.Eigenvalues
 pub type Surface = labels.Surface
 pub type Description = descriptions.Description
 pub type Axis = axes.Axis
-pub type Plane = descriptions.Plane
-pub type PlaneName = descriptions.PlaneName
-pub type Direction = descriptions.Direction
+pub type Plane = planes.Plane
+pub type PlaneName = planes.PlaneName
+pub type Direction = planes.Direction
 
 // There isn't exactly one station for each patch.
 pub type StationMismatch = too_few_stations | too_many_stations

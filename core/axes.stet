@@ -47,7 +47,7 @@ pub fn Axis.of(along: Vec3<F64>) -> Axis {
 // Returns the dip and the dip direction of the plane that's square to this unit vector.
 pub fn dip_of(pole: Vec3<F64>) -> (F64, F64) {
   // The pole that points up leans toward the steepest way down.
-  up = if pole.z < 0.0 { -pole } else { pole }
+  up = upward(pole)
   measured = up.xy().length().atan2(up.z.abs()).to_degrees()
 
   // Rounding to map coordinates can tilt a ramp of one in one either way, and it has to be a side.
@@ -55,6 +55,10 @@ pub fn dip_of(pole: Vec3<F64>) -> (F64, F64) {
   if is_level(dip) { return (dip, 0.0) }
 
   (dip, bearing(up, if is_vertical(dip) { 180.0 } else { 360.0 }))
+}
+
+pub fn upward(pole: Vec3<F64>) -> Vec3<F64> {
+  if pole.z < 0.0 { -pole } else { pole }
 }
 
 pub fn is_side(dip: F64) -> Bool { dip >= side_dip }
@@ -68,4 +72,14 @@ fn is_vertical(slope: F64) -> Bool { slope >= 90.0 - tolerance }
 fn bearing(toward: Vec3<F64>, limit: F64) -> F64 {
   angle = toward.x.atan2(toward.y).to_degrees().floor_mod(limit)
   if 0.0 < angle < limit - tolerance { angle } else { 0.0 }  // That's never minus zero.
+}
+
+pub spec fn axis_fits(axis: Axis) -> Bool {
+  is_bearing(axis.trend, has_two: axis.plunge <= 1e-6, has_none: axis.plunge >= 90.0 - 1e-6)
+}
+
+pub spec fn is_bearing(bearing: F64, has_two: Bool, has_none: Bool) -> Bool {
+  0.0 <= bearing < 360.0 - 1e-6
+    and (not has_two or bearing < 180.0 - 1e-6)
+    and (not has_none or bearing == 0.0)
 }
