@@ -3,6 +3,9 @@
 // The kind of surface that a patch describes.
 pub type Label = wall | ridge | rubble | undecidable(Reason)
 
+// The fewest points that can have a label. cavesurface.stet exports this, and says why.
+pub const min_points = 4
+
 // Why a patch has no label. If several of these apply, it gets the first.
 pub type Reason =
   // It has fewer than `min_points` points.
