@@ -6,6 +6,8 @@ import /examples/made_up { Placement }
 import ./awkward
 import ./plain_geometry { Vector, are_near, are_parallel, downward, listed, pole }
 
+// ---- Helpers ----
+
 // Each patch has to have the plain version's answer, the other call's label and eigenvalues, and
 // the answer that it has alone.
 fn check(patches: [List<Point>], stations: [Point]) {
@@ -18,22 +20,6 @@ fn check(patches: [List<Point>], stations: [Point]) {
     expect Surface { label: found[i].label, eigenvalues: found[i].eigenvalues } == labeled[i]
     expect found[i] == describe_patches(patch, [patch.size], [stations[i]])[0]
   }
-}
-
-test "any mix of awkward patches and stations is described rightly" (count: u8, seed: u64) {
-  var rng = random.new(seed)
-  patches = List.filled_by(count % 64, _ => awkward.any_patch(rng.between(4, 60), edit rng))
-  check(patches, patches.map(patch => awkward.station(patch, edit rng)))
-}
-
-test "a large patch of any kind is described rightly" (kind: awkward.Kind, seed: u64) {
-  var rng = random.new(seed)
-  patch = awkward.patch(kind, rng.between(60, 3000), edit rng)
-  check([patch], [awkward.station(patch, edit rng)])
-}
-
-test "whatever the coordinates, a patch is described rightly" (sights: List<(List<Point>, Point)>) {
-  check(sights.map(sight => sight.0), sights.map(sight => sight.1))
 }
 
 fn describe(patch: [Point], station: Point) -> Description {
@@ -63,6 +49,55 @@ fn is_on_a_boundary(found: Description, patch: [Point], station: Point) -> Bool 
         .abs()
         .is_near(1.0 / 30.0, 1e-6)
 }
+
+// Returns the names of a patch of floor and of the roof over it, up to 10 m along a crawl that's
+// 0.4 m high and rises to the east by this grade. The station is half way up.
+fn names_in_crawl(grade: F64, edit rng: Rng) -> List<PlaneName?> {
+  station = Point { x: 412_345.0, y: 5_123_456.0, z: -830.0 }
+  distance = 20.0 * rng.float() - 10.0
+  [-0.2, 0.2].map(height => {
+    patch = List.filled_by(36, i => {
+      east = distance + 0.1 * (F64(i % 6) + rng.float())
+      north = 0.1 * (F64(i / 6) + rng.float())
+      Point { x: station.x + east, y: station.y + north, z: station.z + grade * east + height }
+    })
+
+    describe(patch, station).plane?.name
+  })
+}
+
+// Returns a place on the map, in whole centimeters. Northings go up to 10,000 km.
+fn map_place(edit rng: Rng) -> [Int; 3] {
+  [rng.below(100_000_000), rng.below(1_000_000_000), rng.between(-200_000, 500_000)]
+}
+
+// The level steps that are a whole number long, with their lengths.
+const whole_steps = [(1, 0, 1), (0, 1, 1), (3, 4, 5), (4, 3, 5), (5, 12, 13), (12, 5, 13)]
+
+// Returns a point that's `lift` over the plane that has this gradient and goes through the origin.
+fn over(gradient: (F64, F64), x: Int, y: Int, lift: F64 = 0.0) -> Point {
+  Point { x: F64(x), y: F64(y), z: gradient.0 * F64(x) + gradient.1 * F64(y) + lift }
+}
+
+// ---- Agreeing with the plain version ----
+
+test "any mix of awkward patches and stations is described rightly" (count: u8, seed: u64) {
+  var rng = random.new(seed)
+  patches = List.filled_by(count % 64, _ => awkward.any_patch(rng.between(4, 60), edit rng))
+  check(patches, patches.map(patch => awkward.station(patch, edit rng)))
+}
+
+test "a large patch of any kind is described rightly" (kind: awkward.Kind, seed: u64) {
+  var rng = random.new(seed)
+  patch = awkward.patch(kind, rng.between(60, 3000), edit rng)
+  check([patch], [awkward.station(patch, edit rng)])
+}
+
+test "whatever the coordinates, a patch is described rightly" (sights: List<(List<Point>, Point)>) {
+  check(sights.map(sight => sight.0), sights.map(sight => sight.1))
+}
+
+// ---- Moving and turning ----
 
 // Moving a point to coordinates in the millions rounds it by about 1e-9, hence the margins.
 test "moving and turning a patch with its station carries its whole answer along" (seed: u64) {
@@ -95,57 +130,7 @@ test "moving and turning a patch with its station carries its whole answer along
   }
 }
 
-// The ground's height is known everywhere, so this needs no axes and no normals.
-test "ground that's seen from above is never a ceiling, nor from below a floor" (seed: u64) {
-  var rng = random.new(seed)
-  for _ in 0..20 {
-    (east, north) = (rng.normal(), rng.normal())
-    patch = awkward.cloud(rng.between(4, 60), edit rng)
-      .map(p => { Point { ..p, z: east * p.x + north * p.y } })
-
-    station = Point { x: 5.0 * rng.normal(), y: 5.0 * rng.normal(), z: 5.0 * rng.normal() }
-    is_above = station.z > east * station.x + north * station.y
-    expect describe(patch, station).plane?.name != if is_above { :ceiling } else { :floor }
-  }
-}
-
-// Returns the names of a patch of floor and of the roof over it, up to 10 m along a crawl that's
-// 0.4 m high and rises to the east by this grade. The station is half way up.
-fn names_in_crawl(grade: F64, edit rng: Rng) -> List<PlaneName?> {
-  station = Point { x: 412_345.0, y: 5_123_456.0, z: -830.0 }
-  distance = 20.0 * rng.float() - 10.0
-  [-0.2, 0.2].map(height => {
-    patch = List.filled_by(36, i => {
-      east = distance + 0.1 * (F64(i % 6) + rng.float())
-      north = 0.1 * (F64(i / 6) + rng.float())
-      Point { x: station.x + east, y: station.y + north, z: station.z + grade * east + height }
-    })
-
-    describe(patch, station).plane?.name
-  })
-}
-
-test "every patch of a level crawl is told to be its floor or its ceiling" (seed: u64) {
-  var rng = random.new(seed)
-  for _ in 0..10 { expect names_in_crawl(0.0, edit rng) == [:floor, :ceiling] }
-}
-
-test "a sloping crawl's floor is never a ceiling, nor its roof a floor" (seed: u64) {
-  var rng = random.new(seed)
-  for grade in [0.03, -0.03, 0.1, -0.1, 0.9, -0.9] {
-    names = names_in_crawl(grade, edit rng)
-    expect names[0] is some(:floor | :floor_or_ceiling)
-    expect names[1] is some(:ceiling | :floor_or_ceiling)
-  }
-}
-
-// Returns a place on the map, in whole centimeters. Northings go up to 10,000 km.
-fn map_place(edit rng: Rng) -> [Int; 3] {
-  [rng.below(100_000_000), rng.below(1_000_000_000), rng.between(-200_000, 500_000)]
-}
-
-// The level steps that are a whole number long, with their lengths.
-const whole_steps = [(1, 0, 1), (0, 1, 1), (3, 4, 5), (4, 3, 5), (5, 12, 13), (12, 5, 13)]
+// ---- A slope of 45 degrees ----
 
 test "a ramp of one in one that's 10 cm across or more is a side, anywhere on the map" (seed: u64) {
   var rng = random.new(seed)
@@ -184,9 +169,34 @@ test "walls and ridges within a few millionths of a degree of 45 are described r
   check(patches, patches.map(patch => awkward.station(patch, edit rng)))
 }
 
-// Returns a point that's `lift` over the plane that has this gradient and goes through the origin.
-fn over(gradient: (F64, F64), x: Int, y: Int, lift: F64 = 0.0) -> Point {
-  Point { x: F64(x), y: F64(y), z: gradient.0 * F64(x) + gradient.1 * F64(y) + lift }
+// ---- Floors and ceilings ----
+
+// The ground's height is known everywhere, so this needs no axes and no normals.
+test "ground that's seen from above is never a ceiling, nor from below a floor" (seed: u64) {
+  var rng = random.new(seed)
+  for _ in 0..20 {
+    (east, north) = (rng.normal(), rng.normal())
+    patch = awkward.cloud(rng.between(4, 60), edit rng)
+      .map(p => { Point { ..p, z: east * p.x + north * p.y } })
+
+    station = Point { x: 5.0 * rng.normal(), y: 5.0 * rng.normal(), z: 5.0 * rng.normal() }
+    is_above = station.z > east * station.x + north * station.y
+    expect describe(patch, station).plane?.name != if is_above { :ceiling } else { :floor }
+  }
+}
+
+test "every patch of a level crawl is told to be its floor or its ceiling" (seed: u64) {
+  var rng = random.new(seed)
+  for _ in 0..10 { expect names_in_crawl(0.0, edit rng) == [:floor, :ceiling] }
+}
+
+test "a sloping crawl's floor is never a ceiling, nor its roof a floor" (seed: u64) {
+  var rng = random.new(seed)
+  for grade in [0.03, -0.03, 0.1, -0.1, 0.9, -0.9] {
+    names = names_in_crawl(grade, edit rng)
+    expect names[0] is some(:floor | :floor_or_ceiling)
+    expect names[1] is some(:ceiling | :floor_or_ceiling)
+  }
 }
 
 // An F64 holds all these coordinates exactly, so it's known which side the station is on, however
