@@ -1,4 +1,4 @@
-// Tests whole surveys, through the calls that a user has.
+// Tests `label_patches` on generated surveys.
 
 import cavesurface { Point, Surface, label_patches }
 import random { Rng }

@@ -1,5 +1,9 @@
-import ./tests/awkward { shift }
-import ./tests/plain
+// Tests `label_patches` on patches whose answers were worked out by hand. described_patches.tests
+// does the same for the other call.
+
+import cavesurface { Eigenvalues, Label, Point, SizeMismatch, Surface, label_patches }
+import ./awkward { shift }
+import ./plain
 
 fn label_all(patches: [List<Point>]) -> List<Surface> {
   label_patches(patches.flatten(), patches.map(patch => patch.size))

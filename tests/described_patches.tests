@@ -1,4 +1,5 @@
-// Tests `describe_patches` on patches whose answers were worked out by hand.
+// Tests `describe_patches` on patches whose answers were worked out by hand. labeled_patches.tests
+// does the same for the other call.
 
 import cavesurface {
   Description, Eigenvalues, PlaneName, Point, Reason, StationMismatch, describe_patches,
