@@ -92,7 +92,7 @@ fn Survey.add_patch(edit self, shape: Shape, size: Size, edit rng: Rng) {
 }
 
 // Takes away a patch's spread, or one of its coordinates.
-fn spoil(edit patch: [Point], edit rng: Rng) {
+pub fn spoil(edit patch: [Point], edit rng: Rng) {
   require patch.size > 0
 
   if rng.below(2) == 0 { patch.fill(patch[0]) } else { patch[rng.below(patch.size)].y = F64.nan() }

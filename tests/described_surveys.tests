@@ -1,29 +1,23 @@
 // Tests `describe_patches` on generated surveys.
 
-import cavesurface { Description, PlaneName, Point, Surface, describe_patches, label_patches }
+import cavesurface { Description, PlaneName, Point, describe_patches, label_patches }
 import random { Rng }
 import /examples/made_up { Placement }
 import ./awkward
+import ./calls { describe, description_problem }
+import ./plain
 import ./plain_geometry { Vector, are_near, are_parallel, downward, listed, pole }
 
 // ---- Helpers ----
 
-// Each patch has to have the plain version's answer, the other call's label and eigenvalues, and
-// the answer that it has alone.
 fn check(patches: [List<Point>], stations: [Point]) {
   points = patches.flatten()
   sizes: List<Size> = patches.map(patch => patch.size)
   (found, labeled) = (describe_patches(points, sizes, stations), label_patches(points, sizes))
   expect found.size == patches.size
   for i, patch in patches {
-    expect plain_geometry.problem(found[i], patch, stations[i]) == none
-    expect Surface { label: found[i].label, eigenvalues: found[i].eigenvalues } == labeled[i]
-    expect found[i] == describe_patches(patch, [patch.size], [stations[i]])[0]
+    expect description_problem(found[i], labeled[i], patch, stations[i]) == none
   }
-}
-
-fn describe(patch: [Point], station: Point) -> Description {
-  describe_patches(patch, [patch.size], [station])[0]
 }
 
 // Returns which way a direction points once it's been placed.
@@ -37,7 +31,7 @@ fn turned(way: Vector, placement: Placement) -> Vector {
 // plane, or of its station being too near.
 fn is_on_a_boundary(found: Description, patch: [Point], station: Point) -> Bool {
   values = found.eigenvalues
-  [values.middle, values.smallest].any(value => (value / values.largest).is_near(0.1, 1e-6))
+  plain.is_on_a_boundary(plain.listed(values), 1e-6)
     or (values.smallest / values.middle).is_near(0.5, 1e-6)
     or found.plane is some(plane)
       and plain_geometry.clearance_of(

@@ -1,13 +1,13 @@
 // Labels and describes made-up surveys of up to half a million patches, each in one call, and
 // checks every answer. It's run by test/half_million.sh.
 
-import cavesurface { Label, Point, Surface, describe_patches, label_patches }
+import cavesurface { Point, describe_patches, label_patches }
 import parallel
 import random
-import /examples/made_up { Survey }
+import /examples/made_up { Survey, spoil }
 import ./awkward { Kind }
+import ./calls { description_problem, label_one }
 import ./plain
-import ./plain_geometry
 
 const patch_count = 500_000
 
@@ -39,32 +39,12 @@ fn check(survey: Survey) {
   descriptions = describe_patches(survey.points, survey.sizes, stations)
   parallel.each_index(survey.sizes.size, i => {
     patch = survey.points[starts[i]..starts[i] + survey.sizes[i]]
-    found = surfaces[i]
-    if found != label_patches(patch, [patch.size])[0] {
+    if surfaces[i] != label_one(patch) {
       fail WrongAnswer { patch: i, problem: "it has another answer when it's alone" }
     }
 
-    reason = plain.reason(patch)
-    wanted = if reason is not none { [0.0; 3] } else { plain.eigenvalues(plain.covariance(patch)) }
-    if not plain.agree(plain.listed(found.eigenvalues), wanted, 1e-13) {
-      fail WrongAnswer { patch: i, problem: "its eigenvalues should be {wanted}" }
-    }
-
-    label: Label = if reason is some(why) { :undecidable(why) } else { plain.label(wanted) }
-    if found.label != label {
-      fail WrongAnswer { patch: i, problem: "it should be {label}" }
-    }
-
-    described = descriptions[i]
-    if (Surface { label: described.label, eigenvalues: described.eigenvalues }) != found {
-      fail WrongAnswer { patch: i, problem: "the two calls disagree" }
-    }
-
-    if described != describe_patches(patch, [patch.size], [stations[i]])[0] {
-      fail WrongAnswer { patch: i, problem: "it has another description when it's alone" }
-    }
-
-    if plain_geometry.problem(described, patch, stations[i]) is some(problem) {
+    if plain.problem(surfaces[i], patch) is some(problem) { fail WrongAnswer { patch: i, problem } }
+    if description_problem(descriptions[i], surfaces[i], patch, stations[i]) is some(problem) {
       fail WrongAnswer { patch: i, problem }
     }
   })
@@ -105,15 +85,11 @@ fn add(edit survey: Survey, patch: [Point]) {
 }
 
 fn spoiled_survey() -> Survey {
-  var survey = made_up.survey(patch_count, seed: 2), start: Size = 0
+  var survey = made_up.survey(patch_count, seed: 2), start: Size = 0, rng = random.new(7)
   for i, size in survey.sizes {
-    if i % spoiled_step == 0 { spoil(edit survey.points[start..start + size], i) }
+    if i % spoiled_step == 0 { spoil(edit survey.points[start..start + size], edit rng) }
     start += size
   }
 
   survey
-}
-
-fn spoil(edit patch: [Point], number: Int) {
-  if number % 2 == 0 { patch.fill(patch[0]) } else { patch[number % patch.size].y = F64.nan() }
 }

@@ -3,13 +3,8 @@
 
 import cavesurface { Eigenvalues, Label, Point, SizeMismatch, Surface, label_patches }
 import ./awkward { shift }
+import ./calls { label_all, label_one }
 import ./plain
-
-fn label_all(patches: [List<Point>]) -> List<Surface> {
-  label_patches(patches.flatten(), patches.map(patch => patch.size))
-}
-
-fn label_one(patch: [Point]) -> Surface { label_patches(patch, [patch.size])[0] }
 
 // The corners of a box. Its eigenvalues are the squares of these half lengths.
 fn box(x: F64, y: F64, z: F64) -> List<Point> {

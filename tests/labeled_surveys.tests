@@ -1,14 +1,11 @@
 // Tests `label_patches` on generated surveys.
 
-import cavesurface { Point, Surface, label_patches }
+import cavesurface { Point, label_patches }
 import random { Rng }
 import /examples/made_up
 import ./awkward { placed }
-import ./plain
-
-fn label_all(patches: [List<Point>]) -> List<Surface> {
-  label_patches(patches.flatten(), patches.map(patch => patch.size))
-}
+import ./calls { label_all, label_one }
+import ./plain { is_on_a_boundary }
 
 fn cloud(edit rng: Rng) -> List<Point> { awkward.cloud(rng.between(4, 60), edit rng) }
 
@@ -26,11 +23,6 @@ fn undecidable_patch(edit rng: Rng) -> List<Point> {
   patch
 }
 
-// Whether an eigenvalue is within `margin` of a tenth of the largest, as a share of the largest.
-fn is_on_a_boundary(values: [F64; 3], margin: F64) -> Bool {
-  values.any(value => (value / values[0]).is_near(0.1, margin))
-}
-
 test "made-up slabs, rods and heaps get their labels" {
   survey = made_up.survey(500, 1)
   found = label_patches(survey.points, survey.sizes)
@@ -41,11 +33,7 @@ test "eigenvalues and labels agree with the plain version" (count: u8, seed: u64
   var rng = random.new(seed)
   patches = List.filled_by(count % 40, _ => placed(cloud(edit rng), edit rng))
   found = label_all(patches)
-  for i, patch in patches {
-    wanted = plain.eigenvalues(plain.covariance(patch))
-    expect plain.agree(plain.listed(found[i].eigenvalues), wanted, 1e-13)
-    expect found[i].label == plain.label(wanted) or is_on_a_boundary(wanted, 1e-13)
-  }
+  for i, patch in patches { expect plain.problem(found[i], patch, margin: 1e-13) == none }
 }
 
 // Moving a point to coordinates in the millions rounds it by about 1e-9, hence the margins.
@@ -85,7 +73,7 @@ test "quarter turns, and the order of its points, leave an awkward patch's answe
     }
 
     rng.shuffle(edit turned)
-    (found, wanted) = (label_all([turned])[0], label_all([patch])[0])
+    (found, wanted) = (label_one(turned), label_one(patch))
     values = plain.listed(wanted.eigenvalues)
     expect plain.agree(plain.listed(found.eigenvalues), values, 1e-13)
     expect found.label == wanted.label or is_on_a_boundary(values, 1e-13)
@@ -117,7 +105,7 @@ test "undecidable patches don't change one bit of their neighbors' answers" (
   found = label_all(patches)
   for i, patch in patches {
     expect (found[i].label is :undecidable(_)) == are_bad[i]
-    expect found[i] == label_all([patch])[0]
+    expect found[i] == label_one(patch)
   }
 }
 
@@ -127,7 +115,7 @@ test "whatever the coordinates, an answer is finite and is the patch's own" (
   for i, found in label_all(patches) {
     expect plain.listed(found.eigenvalues).all(value => value.is_finite() and value >= 0.0)
     expect (found.label is :undecidable(_)) == (found.eigenvalues.largest == 0.0)
-    expect found == label_all([patches[i]])[0]
+    expect found == label_one(patches[i])
   }
 }
 
@@ -136,7 +124,7 @@ test "a patch's answer is its own, however the survey is divided into runs and j
   found = label_patches(survey.points, survey.sizes)
   var start = 0
   for i, size in survey.sizes {
-    expect found[i] == label_patches(survey.points[start..start + size], [size])[0]
+    expect found[i] == label_one(survey.points[start..start + size])
     start += size
   }
 }
@@ -151,7 +139,7 @@ test "one awkward patch, in any lane, doesn't change one bit of the others' answ
     var changed = copy patches
     changed[lane] = awkward.patch(kind, 40, edit rng)
     for i, found in label_all(changed) {
-      expect found == if i == lane { label_all([changed[i]])[0] } else { before[i] }
+      expect found == if i == lane { label_one(changed[i]) } else { before[i] }
     }
   }
 }
@@ -159,21 +147,15 @@ test "one awkward patch, in any lane, doesn't change one bit of the others' answ
 test "in any mix of awkward patches, each has the answer that it has alone" (count: u8, seed: u64) {
   var rng = random.new(seed)
   patches = List.filled_by(count, _ => awkward.any_patch(rng.between(4, 60), edit rng))
-  for i, found in label_all(patches) { expect found == label_all([patches[i]])[0] }
-}
-
-fn agrees_with_plain(found: Surface, patch: [Point]) -> Bool {
-  if plain.reason(patch) is some(reason) { return found.label == :undecidable(reason) }
-
-  wanted = plain.eigenvalues(plain.covariance(patch))
-  plain.agree(plain.listed(found.eigenvalues), wanted, 1e-13)
-    and (found.label == plain.label(wanted) or is_on_a_boundary(wanted, 1e-13))
+  for i, found in label_all(patches) { expect found == label_one(patches[i]) }
 }
 
 test "awkward patches get the plain version's reasons, eigenvalues and labels" (seed: u64) {
   var rng = random.new(seed)
   patches = awkward.Kind.all.map(kind => awkward.patch(kind, rng.between(4, 60), edit rng))
-  for i, found in label_all(patches) { expect agrees_with_plain(found, patches[i]) }
+  for i, found in label_all(patches) {
+    expect plain.problem(found, patches[i], margin: 1e-13) == none
+  }
 }
 
 test "a large patch of any kind agrees with the plain version as closely as a small one" (
@@ -182,7 +164,7 @@ test "a large patch of any kind agrees with the plain version as closely as a sm
 ) {
   var rng = random.new(seed)
   patch = awkward.patch(kind, rng.between(60, 5000), edit rng)
-  expect agrees_with_plain(label_all([patch])[0], patch)
+  expect plain.problem(label_one(patch), patch, margin: 1e-13) == none
 }
 
 // Repeating a whole patch changes neither its center nor its spread.
@@ -203,14 +185,14 @@ test "rounding stays small at any size, even if a patch's points repeat" (seed: 
     List.filled_by(size, i => Point { x: if i % 16 == 0 { 0.0 } else { distance }, y: 0.0, z: 0.0 })
   wanted = [distance * distance * 15.0 / 256.0, 0.0, 0.0]
   tolerance = min(1e-15 * F64(size), 1e-13)
-  expect plain.agree(plain.listed(label_all([patch])[0].eigenvalues), wanted, tolerance)
+  expect plain.agree(plain.listed(label_one(patch).eigenvalues), wanted, tolerance)
 }
 
 test "a large patch whose points repeat has the eigenvalues that were worked out by hand" {
   patch =
     List.filled_by(32_000, i => Point { x: if i % 16 == 0 { 0.0 } else { 0.7 }, y: 0.0, z: 0.0 })
   wanted = [0.7 * 0.7 * 15.0 / 256.0, 0.0, 0.0]
-  expect plain.agree(plain.listed(label_all([patch])[0].eigenvalues), wanted, 1e-13)
+  expect plain.agree(plain.listed(label_one(patch).eigenvalues), wanted, 1e-13)
 }
 
 // The rarer its first point, the farther out a patch is measured from, until that's a stray.
@@ -221,5 +203,5 @@ test "rounding stays small however far out a patch's first point is" (seed: u64)
     List.filled_by(256, i => Point { x: if i < rare { 0.0 } else { distance }, y: 0.0, z: 0.0 })
   share = F64(rare) / 256.0
   wanted = [distance * distance * share * (1.0 - share), 0.0, 0.0]
-  expect plain.agree(plain.listed(label_all([patch])[0].eigenvalues), wanted, 1e-13)
+  expect plain.agree(plain.listed(label_one(patch).eigenvalues), wanted, 1e-13)
 }

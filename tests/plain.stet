@@ -1,7 +1,22 @@
 // The plain version, which takes one matrix at a time. It follows the textbook, and calls none of
 // the package's code.
 
-import cavesurface { Eigenvalues, Label, Point, Reason }
+import cavesurface { Eigenvalues, Label, Point, Reason, Surface }
+
+// Says what's wrong with a patch's label and eigenvalues, if anything. With a `margin`, a patch
+// that's within it of a boundary between two labels may have either.
+pub fn problem(found: Surface, patch: [Point], margin: F64? = none) -> Text? {
+  why = reason(patch)
+  values = if why is none { eigenvalues(covariance(patch)) } else { [0.0; 3] }
+  if not agree(listed(found.eigenvalues), values, 1e-13) {
+    return "its eigenvalues should be {values}"
+  }
+
+  if why is none and margin is some(width) and is_on_a_boundary(values, width) { return none }
+
+  wanted: Label = if why is some(cause) { :undecidable(cause) } else { label(values) }
+  if found.label == wanted { none } else { "it should be {wanted}" }
+}
 
 pub type Square = [[F64; 3]; 3]
 
@@ -81,7 +96,7 @@ pub fn eigenvalues(matrix: Square) -> [F64; 3] {
 }
 
 // Says why a patch is undecidable, if it is, by the README's table.
-pub fn reason(patch: [Point]) -> Reason? {
+fn reason(patch: [Point]) -> Reason? {
   if patch.size <= 3 { return :too_few_points }
 
   axes = [patch.map(point => point.x), patch.map(point => point.y), patch.map(point => point.z)]
@@ -92,12 +107,17 @@ pub fn reason(patch: [Point]) -> Reason? {
   if 1e-290 <= matrix[0][0] + matrix[1][1] + matrix[2][2] <= 1e290 { none } else { :out_of_range }
 }
 
-pub fn label(sorted: [F64; 3]) -> Label {
+fn label(sorted: [F64; 3]) -> Label {
   match sorted.count(value => value >= sorted[0] / 10.0) {
     1 => :ridge
     2 => :wall
     else => :rubble
   }
+}
+
+// Whether an eigenvalue is within `margin` of a tenth of the largest, as a share of the largest.
+pub fn is_on_a_boundary(values: [F64; 3], margin: F64) -> Bool {
+  values.any(value => (value / values[0]).is_near(0.1, margin))
 }
 
 pub fn listed(values: Eigenvalues) -> [F64; 3] { [values.largest, values.middle, values.smallest] }
