@@ -109,7 +109,7 @@ fn repeating(size: Size, edit rng: Rng) -> List<Point> {
   })
 }
 
-fn scaled(points: [Point], factor: F64) -> List<Point> {
+pub fn scaled(points: [Point], factor: F64) -> List<Point> {
   points.map(point => Point { x: factor * point.x, y: factor * point.y, z: factor * point.z })
 }
 
