@@ -50,28 +50,31 @@ fn names_of(
   plane: Plane,
   station: Point,
   patch: [Point],
-  square: Vector,
+  shortest: Vector,
   size: F64,
 ) -> List<PlaneName> {
   match plane.normal {
     _ if plane.dip >= 45.0 => [:side]
     some(normal) if normal.z > 0.0 => [:floor]
     some(normal) if normal.z < 0.0 => [:ceiling]
-    else => names_by_height(station, patch, square, size)
+    else => names_by_height(station, patch, shortest, size)
   }
 }
 
-fn names_by_height(station: Point, patch: [Point], square: Vector, size: F64) -> List<PlaneName> {
+// Applies the rule for heights twice, with rounding for a name and then against it. A station is on
+// the plane within 1e-12, so the allowance there has to be smaller than the usual 1e-12. Otherwise
+// even a station that's exactly on the plane could leave it unnamed.
+fn names_by_height(station: Point, patch: [Point], shortest: Vector, size: F64) -> List<PlaneName> {
   if listed(station).any(value => not value.is_finite()) { return [:floor_or_ceiling] }
 
   rise = from_center(patch, station)[2] / size
-  up = if square[2] > 0.0 { square } else { opposite(square) }
-  [-1e-12, 1e-12].map(rounding => {
-    if rise.abs() < 1.0 / 30.0 + rounding { return PlaneName.floor_or_ceiling }
+  up = if shortest[2] > 0.0 { shortest } else { opposite(shortest) }
+  [(-1e-12, 1e-13), (1e-12, -1e-13)].map(((rise_rounding, plane_rounding)) => {
+    if rise.abs() < 1.0 / 30.0 + rise_rounding { return PlaneName.floor_or_ceiling }
 
     // With no size, this is a share of the station's distance from the center alone.
     above = clearance_of(station, patch, up, size: 0.0)
-    is_on_plane = above.abs() <= 1e-12 - rounding / 10.0
+    is_on_plane = above.abs() <= 1e-12 + plane_rounding
     (name, is_seen_from_behind) = if rise > 0.0 {
       (PlaneName.floor, above < 0.0)
     } else {
@@ -82,16 +85,16 @@ fn names_by_height(station: Point, patch: [Point], square: Vector, size: F64) ->
   })
 }
 
-// Returns how far the station is from the plane, in the direction of `square`, as a share of the
+// Returns how far the station is from the plane, in the direction of `across`, as a share of the
 // larger of its distance from the center and the patch's size. It's 0 if the station isn't finite.
-pub fn clearance_of(station: Point, patch: [Point], square: Vector, size: F64) -> F64 {
+pub fn clearance_of(station: Point, patch: [Point], across: Vector, size: F64) -> F64 {
   if listed(station).any(value => not value.is_finite()) { return 0.0 }
 
   // Everything is halved, since the station may be too far off for an F64 to hold the distance.
   (way, least) = (from_center(patch.map(point => halved(point)), halved(station)), size / 2.0)
   unit = max(max(way[0].abs(), way[1].abs()), max(way[2].abs(), least))
   (x, y, z) = (way[0] / unit, way[1] / unit, way[2] / unit)
-  (x * square[0] + y * square[1] + z * square[2])
+  (x * across[0] + y * across[1] + z * across[2])
     / max((x * x + y * y + z * z).sqrt(), least / unit)
 }
 
