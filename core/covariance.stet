@@ -7,6 +7,7 @@ import masks
 import vectors { Vec3, vec3 }
 import ./jacobi { LaneMatrix, Matrices, Row, lanes, zeros }
 import ./points { Point, are_all_the_same, are_finite, has_finite_coordinates }
+import ./shuffles { Vector, nothing, total_each, total_of, transposed, width }
 
 // Which of a survey's points each lane's patch has. Only the first `count` lanes are used.
 pub data Patches {
@@ -110,13 +111,6 @@ inline fn moments_around(patch: [Point], origin: Point) -> (Moments, Bool) {
 
   (Moments { origin, offset, covariance }, spread.is_stray(0))
 }
-
-// How many points are added at a time.
-const width = 8
-
-type Vector = [F64; width]
-
-const nothing: Vector = [0.0; width]
 
 // How far ahead of the points in hand others are fetched from memory.
 const points_ahead = 80
@@ -419,46 +413,4 @@ inline fn eight_of(all: [Vector; lanes], first: Int) -> [Vector; width] {
     all[first + 6],
     all[first + 7],
   ]
-}
-
-// Returns the sum of each vector's items.
-inline fn total_each(v: [Vector; width]) -> Vector {
-  claim every k in 0..width { identical(result[k], total_of(v[k])) }
-
-  even = folded(folded(v[0], v[4], 4), folded(v[2], v[6], 4), 2)
-  odd = folded(folded(v[1], v[5], 4), folded(v[3], v[7], 4), 2)
-  folded(even, odd, 1)
-}
-
-// Adds up items that are `gap` apart. The sums from `a` and from `b` take turns, `gap` at a time.
-inline fn folded(a: Vector, b: Vector, gap: Gap) -> Vector {
-  (low, high) = exchanged(a, b, gap)
-  var sums = nothing
-  for k in 0..width { sums[k] = low[k] + high[k] }
-  sums
-}
-
-inline fn transposed(v: [Vector; width]) -> [Vector; width] {
-  claim every i in 0..width {
-    every k in 0..width { identical(result[i][k], v[k][i]) }
-  }
-
-  var t = v
-  for i in [0, 1, 2, 3] { (t[i], t[i + 4]) = exchanged(t[i], t[i + 4], 4) }
-  for i in [0, 1, 4, 5] { (t[i], t[i + 2]) = exchanged(t[i], t[i + 2], 2) }
-  for i in [0, 2, 4, 6] { (t[i], t[i + 1]) = exchanged(t[i], t[i + 1], 1) }
-  t
-}
-
-type Gap = Int where it == 1 or it == 2 or it == 4
-
-// Swaps every second group of `gap` items in `a` with the group before it in `b`.
-inline fn exchanged(a: Vector, b: Vector, gap: Gap) -> (Vector, Vector) {
-  var low = nothing, high = nothing
-  for k in 0..width {
-    low[k] = if (k & gap) == 0 { a[k] } else { b[k ^ gap] }
-    high[k] = if (k & gap) == 0 { a[k ^ gap] } else { b[k] }
-  }
-
-  (low, high)
 }

@@ -208,10 +208,6 @@ spec fn Sums.total(self) -> LaneSums {
   both(even, odd)
 }
 
-spec fn total_of(v: Vector) -> F64 {
-  ((v[0] + v[4]) + (v[2] + v[6])) + ((v[1] + v[5]) + (v[3] + v[7]))
-}
-
 spec fn Totals.at(self, lane: Int) -> LaneSums {
   require 0 <= lane < lanes
 
