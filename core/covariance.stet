@@ -4,7 +4,6 @@
 part covariance_model, covariance_laws
 
 import masks
-import vectors { Vec3, vec3 }
 import ./jacobi { LaneMatrix, Matrices, Row, lanes, zeros }
 import ./points { Point, are_all_the_same, are_finite, has_finite_coordinates }
 import ./shuffles { Vector, nothing, total_each, total_of, transposed, width }
@@ -77,39 +76,6 @@ simd fn without_strays(points: [Point], patches: Patches, edit totals: Totals) -
   }
 
   totals.spread(patches).matrices
-}
-
-// One patch's mean, and the rows of its covariance matrix. The mean is `origin` plus `offset`. The
-// two are kept apart, since their sum is rounded to the last digit of a map coordinate.
-pub data Moments { origin: Point, offset: Vec3<F64>, covariance: [Vec3<F64>; 3] }
-
-pub fn Moments.center(self) -> Point {
-  Point { x: @origin.x + @offset.x, y: @origin.y + @offset.y, z: @origin.z + @offset.z }
-}
-
-// Measures one patch as `covariances` does, in a lane of its own.
-pub simd fn Moments.of(patch: [Point]) -> Moments {
-  require patch.size > 0
-
-  (moments, is_stray) = moments_around(patch, patch[0])
-  if is_stray { moments_around(patch, moments.center()).0 } else { moments }
-}
-
-// Also returns whether the origin was a stray.
-inline fn moments_around(patch: [Point], origin: Point) -> (Moments, Bool) {
-  require patch.size > 0
-
-  var totals = Totals()
-  totals.add_up(0, patch, 0, patch.size, origin)
-  spread = totals.spread(Patches { count: 1, ends: [patch.size; lanes] })
-  (offset, matrix) = (vec3(spread.x[0], spread.y[0], spread.z[0]), spread.matrices)
-  covariance = [
-    vec3(matrix.xx[0], matrix.xy[0], matrix.xz[0]),
-    vec3(matrix.xy[0], matrix.yy[0], matrix.yz[0]),
-    vec3(matrix.xz[0], matrix.yz[0], matrix.zz[0]),
-  ]
-
-  (Moments { origin, offset, covariance }, spread.is_stray(0))
 }
 
 // How far ahead of the points in hand others are fetched from memory.
@@ -330,7 +296,7 @@ pub type Totals {
 pub inline fn Totals.new() -> Totals { Totals {} }
 
 // Sets a lane's sums to those of the points from `start` up to `end`.
-inline fn Totals.add_up(
+pub inline fn Totals.add_up(
   edit self,
   lane: Int,
   points: [Point],
@@ -362,9 +328,9 @@ inline fn Totals.set(edit self, lane: Int, sums: Sums) {
 }
 
 // Each lane's covariance matrix, and where its patch's center is as measured from the origin.
-type Spread { matrices: Matrices = Matrices {}, x: Row = zeros, y: Row = zeros, z: Row = zeros }
+pub data Spread { matrices: Matrices = Matrices {}, x: Row = zeros, y: Row = zeros, z: Row = zeros }
 
-inline fn Totals.spread(self, patches: Patches) -> Spread {
+pub inline fn Totals.spread(self, patches: Patches) -> Spread {
   claim every i in 0..lanes {
     identical(result.at(i), @at(i).spread(patches.ends[i] - patches.starts[i]))
   }
@@ -392,7 +358,7 @@ inline fn Totals.spread(self, patches: Patches) -> Spread {
 }
 
 // Whether the origin was over four standard deviations from the center.
-inline fn Spread.is_stray(self, lane: Int) -> Bool {
+pub inline fn Spread.is_stray(self, lane: Int) -> Bool {
   require 0 <= lane < lanes
 
   @x[lane] * @x[lane] + @y[lane] * @y[lane] + @z[lane] * @z[lane] > 16.0 * @matrices.trace(lane)

@@ -1,8 +1,8 @@
 // Says where a labeled patch lies and which way it faces.
 
 import ./axes { Axis, axis_fits, principal_axis }
-import ./covariance { Moments }
 import ./labels { Eigenvalues, Label, Surface }
+import ./moments { Moments }
 import ./planes { Plane, Sight }
 import ./points { Point, has_finite_coordinates }
 

@@ -2,7 +2,7 @@
 
 import vectors { Vec3, vec3 }
 import ./axes { dip_of, is_bearing, is_side, upward }
-import ./covariance { Moments }
+import ./moments { Moments }
 import ./points { Point, has_finite_coordinates, is_finite }
 
 // A wall's plane goes through its center, square to its shortest principal axis.
