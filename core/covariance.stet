@@ -45,13 +45,13 @@ pub inline fn covariances(
   }
 
   spread = totals.spread(patches)
-  if spread.has_stray() { return without_strays(points, patches, edit totals) }
+  if spread.has_far_origin() { return remeasured(points, patches, edit totals) }
   spread.matrices
 }
 
-// If a patch's first point was a stray, far from the rest, digits were lost all the same. So this
-// measures those patches again, from their centers.
-simd fn without_strays(points: [Point], patches: Patches, edit totals: Totals) -> Matrices {
+// If a patch's first point was far from the rest, digits were lost all the same. So this measures
+// those patches again, from their centers. Every point still counts.
+simd fn remeasured(points: [Point], patches: Patches, edit totals: Totals) -> Matrices {
   proved require patches.are_within(points.size)
   proved require every i in 0..patches.count { totals.has_first_pass(i, patches.patch(points, i)) }
 
@@ -63,7 +63,7 @@ simd fn without_strays(points: [Point], patches: Patches, edit totals: Totals) -
     invariant every i in lane..patches.count { totals.has_first_pass(i, patches.patch(points, i)) }
 
     (start, end) = (patches.starts[lane], patches.ends[lane])
-    if start < end and spread.is_stray(lane) {
+    if start < end and spread.is_origin_far(lane) {
       first = points[start]
       center = Point {
         x: first.x + spread.x[lane],
@@ -358,13 +358,15 @@ pub inline fn Totals.spread(self, patches: Patches) -> Spread {
 }
 
 // Whether the origin was over four standard deviations from the center.
-pub inline fn Spread.is_stray(self, lane: Int) -> Bool {
+pub inline fn Spread.is_origin_far(self, lane: Int) -> Bool {
   require 0 <= lane < lanes
 
   @x[lane] * @x[lane] + @y[lane] * @y[lane] + @z[lane] * @z[lane] > 16.0 * @matrices.trace(lane)
 }
 
-inline fn Spread.has_stray(self) -> Bool { masks.bitmask_x16(lane => @is_stray(lane)) != 0 }
+inline fn Spread.has_far_origin(self) -> Bool {
+  masks.bitmask_x16(lane => @is_origin_far(lane)) != 0
+}
 
 inline fn eight_of(all: [Vector; lanes], first: Int) -> [Vector; width] {
   require 0 <= first <= lanes - width

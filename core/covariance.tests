@@ -54,7 +54,7 @@ test "it agrees with the plain version for any number of points" (extra: u8, see
   }
 }
 
-test "a stray first point costs no digits" {
+test "a first point that's far from the rest costs no digits" {
   var points = cloud(5000, 0.0, 1)
   points[0] = Point { x: 1234.5, y: -987.6, z: 345.6 }
   expect agrees_with_plain(points, 1e-14)

@@ -16,7 +16,7 @@ pub proof fn no_spread_gives_zero(patch: [Point]) {
 
     zero_has_no_spread(sums_of(patch, patch[0]), patch.size)
 
-    // The first point is no stray, so there's no second pass to think about.
+    // The first point is at the center, so there's no second pass to think about.
     prove identical(last_origin(patch), patch[0])
   }
 }
@@ -71,7 +71,7 @@ proof fn part_is_zero(block: [Point], origin: Point, k: Int, count: Int) {
 proof fn zero_has_no_spread(sums: LaneSums, count: Size) {
   require sums.is_zero(), count > 0
 
-  claim sums.spread(count).matrix.trace() == 0.0 and not sums.spread(count).has_stray()
+  claim sums.spread(count).matrix.trace() == 0.0 and not sums.spread(count).has_far_origin()
 }
 
 // A NaN or an infinity never drops out of a sum, whatever origin the patch is measured from.

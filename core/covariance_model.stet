@@ -23,13 +23,14 @@ pub spec fn Patches.patch(self, points: [Point], lane: Int) -> [Point] {
   points[@starts[lane]..@ends[lane]]
 }
 
-// Where a patch is measured from in the end: its first point, or its center if that's a stray.
+// Where a patch is measured from in the end: its first point, or its center if that point is far
+// from the rest.
 spec fn last_origin(patch: [Point]) -> Point {
   require patch.size > 0
 
   first = patch[0]
   spread = sums_of(patch, first).spread(patch.size)
-  if spread.has_stray() {
+  if spread.has_far_origin() {
     Point {
       x: first.x + spread.center.x,
       y: first.y + spread.center.y,
@@ -44,7 +45,7 @@ data LaneSums { x: F64, y: F64, z: F64, xx: F64, yy: F64, zz: F64, xy: F64, xz: 
 
 data LaneSpread { matrix: LaneMatrix, center: Point }
 
-spec fn LaneSpread.has_stray(self) -> Bool {
+spec fn LaneSpread.has_far_origin(self) -> Bool {
   (x, y, z) = (@center.x, @center.y, @center.z)
   x * x + y * y + z * z > 16.0 * @matrix.trace()
 }

@@ -17,11 +17,11 @@ pub fn Moments.center(self) -> Point {
 pub simd fn Moments.of(patch: [Point]) -> Moments {
   require patch.size > 0
 
-  (moments, is_stray) = moments_around(patch, patch[0])
-  if is_stray { moments_around(patch, moments.center()).0 } else { moments }
+  (moments, is_origin_far) = moments_around(patch, patch[0])
+  if is_origin_far { moments_around(patch, moments.center()).0 } else { moments }
 }
 
-// Also returns whether the origin was a stray.
+// Also returns whether the origin was far enough from the center to cost digits.
 inline fn moments_around(patch: [Point], origin: Point) -> (Moments, Bool) {
   require patch.size > 0
 
@@ -35,5 +35,5 @@ inline fn moments_around(patch: [Point], origin: Point) -> (Moments, Bool) {
     vec3(matrix.xz[0], matrix.yz[0], matrix.zz[0]),
   ]
 
-  (Moments { origin, offset, covariance }, spread.is_stray(0))
+  (Moments { origin, offset, covariance }, spread.is_origin_far(0))
 }

@@ -7,8 +7,9 @@ import /examples/made_up { Placement }
 pub type Kind =
   | ordinary
   // The first point is far from the rest, so the patch may have to be measured twice.
-  | stray_first
-  | stray_anywhere
+  | far_first
+  // Any one point is a stray shot, which still counts.
+  | with_stray
   // Its eigenvalues are nearly equal, so the rotations have almost no gap to go by.
   | nearly_round
   | too_few
@@ -35,8 +36,8 @@ pub fn patch(kind: Kind, size: Size, edit rng: Rng) -> List<Point> {
   far = sign * 10.0.pow(9.0 * rng.float())
   match kind {
     :ordinary => {}
-    :stray_first => shift(edit points[0], axis, far)
-    :stray_anywhere => shift(edit points[at], axis, far)
+    :far_first => shift(edit points[0], axis, far)
+    :with_stray => shift(edit points[at], axis, far)
     :nearly_round => points = nearly_round(size, edit rng)
     :too_few => points.truncate(rng.below(4))
     :no_spread => points.fill(points[at])

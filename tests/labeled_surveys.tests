@@ -129,7 +129,7 @@ test "a patch's answer is its own, however the survey is divided into runs and j
   }
 }
 
-// A stray first point can be over four standard deviations out only if the patch has 18 points.
+// A first point can be over four standard deviations out only if the patch has 18 points.
 test "one awkward patch, in any lane, doesn't change one bit of the others' answers" {
   var rng = random.new(1)
   patches = List.filled_by(16, _ => cloud(edit rng))
@@ -170,14 +170,14 @@ test "a large patch of any kind agrees with the plain version as closely as a sm
 // Repeating a whole patch changes neither its center nor its spread.
 test "a patch has the same eigenvalues however many times it's repeated" (seed: u64) {
   var rng = random.new(seed)
-  kinds: List<awkward.Kind> = [:ordinary, :stray_first, :repeating]
+  kinds: List<awkward.Kind> = [:ordinary, :far_first, :repeating]
   patch = awkward.patch(kinds[rng.below(kinds.size)], 32, edit rng)
   found = label_all([patch, patch.repeat(rng.between(2, 1000))])
   expect plain.agree(plain.listed(found[1].eigenvalues), plain.listed(found[0].eigenvalues), 1e-13)
 }
 
 // This is the worst that we know of. The same number is added again and again, so its roundings
-// don't cancel, and the first point is as far out as it can be without being a stray.
+// don't cancel, and the first point is as far out as it can be without a second pass.
 test "rounding stays small at any size, even if a patch's points repeat" (seed: u64) {
   var rng = random.new(seed)
   (distance, size) = (0.5 + rng.float(), 16 * rng.between(1, 2000))
@@ -195,7 +195,7 @@ test "a large patch whose points repeat has the eigenvalues that were worked out
   expect plain.agree(plain.listed(label_one(patch).eigenvalues), wanted, 1e-13)
 }
 
-// The rarer its first point, the farther out a patch is measured from, until that's a stray.
+// The rarer its first point, the farther out a patch is measured from, until it gets a second pass.
 test "rounding stays small however far out a patch's first point is" (seed: u64) {
   var rng = random.new(seed)
   (distance, rare) = (0.5 + rng.float(), rng.between(1, 32))
