@@ -2,15 +2,6 @@
 
 import ./cavesurface { Point, describe_patches, label_patches }
 
-// A patch gets the same answer, to the last bit, in any survey as it does alone.
-pub proof fn neighbors_are_ignored(points: [Point], sizes: [Size], i: Size) {
-  require i < sizes.size, sizes.sum() == points.size
-
-  spec patch = points[sizes[..i].sum()..sizes[..i + 1].sum()]
-
-  claim identical(label_patches(points, sizes)[i], label_patches(patch, [sizes[i]])[0])
-}
-
 // Both calls give a patch the same label and eigenvalues, to the last bit, whatever the stations.
 pub proof fn both_calls_agree(points: [Point], sizes: [Size], stations: [Point], i: Size) {
   require i < sizes.size, sizes.sum() == points.size, stations.size == sizes.size
@@ -21,24 +12,8 @@ pub proof fn both_calls_agree(points: [Point], sizes: [Size], stations: [Point],
   claim described.label == labeled.label and identical(described.eigenvalues, labeled.eigenvalues)
 }
 
-// A patch gets the same description, to the last bit, in any survey as it does alone.
-pub proof fn other_patches_and_stations_are_ignored(
-  points: [Point],
-  sizes: [Size],
-  stations: [Point],
-  i: Size,
-) {
-  require i < sizes.size, sizes.sum() == points.size, stations.size == sizes.size
-
-  spec patch = points[sizes[..i].sum()..sizes[..i + 1].sum()]
-
-  claim identical(
-    describe_patches(points, sizes, stations)[i],
-    describe_patches(patch, [sizes[i]], [stations[i]])[0],
-  )
-}
-
-// A piece of a survey, from patch `first` up to `end`, gets the labels that it has in the whole.
+// A piece of a survey, from patch `first` up to `end`, gets the labels and eigenvalues that it has
+// in the whole, to the last bit. A piece can be one patch, so its neighbors make no difference.
 pub proof fn pieces_are_labeled_alike(
   points: [Point],
   sizes: [Size],
@@ -56,7 +31,7 @@ pub proof fn pieces_are_labeled_alike(
   )
 }
 
-// It gets the same descriptions too.
+// A piece gets the same descriptions too, so other patches' stations make no difference either.
 pub proof fn pieces_are_described_alike(
   points: [Point],
   sizes: [Size],
