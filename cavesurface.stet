@@ -1,6 +1,5 @@
 // Labels each patch of a cave survey as wall, ridge or rubble, from the spread of its points, and
-// says where it lies and which way it faces. core/answer_specs.stet defines the terms that the
-// claims here use for a patch and its answer.
+// says where it lies and which way it faces.
 
 pub module
 
